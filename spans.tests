@@ -1,0 +1,57 @@
+test "a span reads back its own characters and label" {
+  var registry = Registry<Text>.new()
+  first = registry.add("let x = 1", "a.src")
+  second = registry.add("let café = 2", "b.src")
+  name = registry.slice(second, 4, 9)
+  expect registry.size() == 2 and registry.text(first) == "let x = 1"
+  expect registry.text(name) == "café" and name.size() == 5
+  expect registry.label(name) == "b.src" and registry.whole(name) == second
+  expect registry.text(registry.slice(name, 1, 3)) == "af"
+}
+
+test "an empty span at a text's end stays in that text" {
+  var registry = Registry<Int>.new()
+  text = each("", "ab", "é")
+  first = registry.add(text, 1)
+  end = registry.slice(first, text.size, text.size)
+  second = registry.add(each("", "cd"), 2)
+  start = registry.slice(second, 0, 0)
+  expect end != start and registry.text(end) == "" and registry.text(start) == ""
+  expect registry.label(end) == 1 and registry.label(start) == 2
+}
+
+test "a slice has to be whole characters within its span" {
+  var registry = Registry<Int>.new()
+  word = registry.slice(registry.add("an été", 1), 3, 8)
+  expect registry.slice(word, -1, 2) fails :out_of_range(-1, 2)
+  expect registry.slice(word, 3, 2) fails :out_of_range(3, 2)
+  expect registry.slice(word, 0, 6) fails :out_of_range(0, 6)
+  expect registry.slice(word, Int.min_value(), Int.max_value()) fails :out_of_range(_, _)
+  expect registry.slice(word, 1, 2) fails :inside_character(1)
+  expect registry.slice(word, 0, 4) fails :inside_character(4)
+}
+
+test "a span that this registry can't have issued is refused" {
+  var other = Registry<Int>.new(), registry = Registry<Int>.new()
+  long = other.add("0123456789", 0)
+  expect registry.text(other.slice(long, 0, 0)) fails :unknown_span(_)
+
+  _ = registry.add("é", 1)
+  _ = registry.add("ab", 2)
+
+  // These start in a character, end in one, cross texts, overrun the last text and lie beyond it.
+  (start, end) = each((1, 2), (0, 1), (2, 3), (3, 6), (6, 6))
+  foreign = other.slice(long, start, end)
+  expect registry.text(foreign) fails :unknown_span(_)
+  expect registry.label(foreign) fails :unknown_span(_)
+  expect registry.whole(foreign) fails :unknown_span(_)
+  expect registry.slice(foreign, 0, 0) fails :unknown_span(_)
+}
+
+unique type Ticket { number: Int }
+
+test "a label needn't be copyable" {
+  var registry = Registry<Ticket>.new()
+  span = registry.add("text", Ticket { number: 7 })
+  expect registry.label(span).number == 7
+}
