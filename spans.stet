@@ -32,11 +32,11 @@ Error is Shown {
   }
 }
 
-type Source<Label: Owned> { text: Text, label: Label }
+type Source<Label> { text: Text, label: Label }
 
 // Text number i has the offsets from starts[i] to starts[i] + its size, inclusive. That last one is
 // what keeps an empty span at a text's end from being taken for the start of the next text.
-pub type Registry<Label: Owned> {
+pub type Registry<Label> {
   starts: List<Size>,  // These are kept apart from the sources, so a search reads little memory.
   sources: List<Source<Label>>,
   next_start: Size,

@@ -55,3 +55,10 @@ test "a label needn't be copyable" {
   span = registry.add("text", Ticket { number: 7 })
   expect registry.label(span).number == 7
 }
+
+test "a label may be a borrow" {
+  path = "src/" + "main.src"
+  var registry = Registry<Str>.new()
+  span = registry.add("text", path)
+  expect registry.label(span) == "src/main.src"
+}
