@@ -17,10 +17,18 @@ pub Span is Equal, Ordered
 // The span's length in bytes.
 pub fn Span.size(self) -> Size { @end - @start }
 
+// Whether all of `inner` lies within this span. An empty span at either end counts.
+pub fn Span.covers(self, inner: Span) -> Bool {
+  claim result == every offset in inner.start..=inner.end { @start <= offset <= @end }
+
+  @start <= inner.start and inner.end <= @end
+}
+
 pub type Error =
-  | unknown_span(Span)      // This registry can't have issued the span.
-  | out_of_range(Int, Int)  // The two offsets are backward, or reach outside the span.
-  | inside_character(Int)   // The offset would cut a character in two.
+  | unknown_span(Span)           // This registry can't have issued the span.
+  | out_of_range(Int, Int)       // The two offsets are backward, or reach outside the span.
+  | inside_character(Int)        // The offset would cut a character in two.
+  | different_texts(Span, Span)  // No span covers both, so they can't be joined.
 
 Error is Shown {
   fn text(self) -> Text {
@@ -28,6 +36,7 @@ Error is Shown {
       :unknown_span(span) => "the span {span.start}..{span.end} isn't from this registry"
       :out_of_range(start, end) => "{start}..{end} isn't a range of bytes within the span"
       :inside_character(offset) => "byte {offset} of the span is inside a character"
+      :different_texts(_, _) => "spans from different texts can't be joined"
     }
   }
 }
@@ -98,6 +107,24 @@ pub fn Registry.slice(self, span: Span, start: Int, end: Int) -> Span fails Erro
   if not text.is_boundary(start) { fail :inside_character(start) }
   if not text.is_boundary(end) { fail :inside_character(end) }
   Span { start: span.start + start, end: span.start + end }
+}
+
+// Returns the smallest span that covers two spans of one text, including whatever lies between
+// them.
+pub fn Registry.join(self, a: Span, b: Span) -> Span fails Error {
+  claim succeeds == any i in 0..@size() { @holds(i, a) and @holds(i, b) }
+  claim if fails and @knows(a) and @knows(b) { fails :different_texts(_, _) }
+  claim every i in 0..@size() {
+    if succeeds and @holds(i, a) { @holds(i, result) }
+  }
+
+  claim if succeeds { result.covers(a) and result.covers(b) }
+  claim every other: Span {
+    if succeeds and other.covers(a) and other.covers(b) { other.covers(result) }
+  }
+
+  if @find(a) != @find(b) { fail :different_texts(a, b) }
+  Span { start: min(a.start, b.start), end: max(a.end, b.end) }
 }
 
 // Returns the span's original characters, without copying them.

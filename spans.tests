@@ -37,7 +37,7 @@ test "a span that this registry can't have issued is refused" {
   expect registry.text(other.slice(long, 0, 0)) fails :unknown_span(_)
 
   _ = registry.add("é", 1)
-  _ = registry.add("ab", 2)
+  own = registry.add("ab", 2)
 
   // These start in a character, end in one, cross texts, overrun the last text and lie beyond it.
   (start, end) = each((1, 2), (0, 1), (2, 3), (3, 6), (6, 6))
@@ -46,6 +46,8 @@ test "a span that this registry can't have issued is refused" {
   expect registry.label(foreign) fails :unknown_span(_)
   expect registry.whole(foreign) fails :unknown_span(_)
   expect registry.slice(foreign, 0, 0) fails :unknown_span(_)
+  expect registry.join(foreign, own) fails :unknown_span(_)
+  expect registry.join(own, foreign) fails :unknown_span(_)
 }
 
 unique type Ticket { number: Int }
@@ -61,4 +63,33 @@ test "a label may be a borrow" {
   var registry = Registry<Str>.new()
   span = registry.add("text", path)
   expect registry.label(span) == "src/main.src"
+}
+
+test "a join covers both spans and the gap between them, in either order" {
+  var registry = Registry<Int>.new()
+  _ = registry.add("another text", 1)
+  digits = registry.add("0123456789", 2)
+  a = registry.slice(digits, 2, 5)
+  (start, end, expected) = each(
+    (7, 9, "2345678"),
+    (5, 6, "2345"),
+    (0, 3, "01234"),
+    (3, 4, "234"),
+    (2, 5, "234"),
+    (10, 10, "23456789"),
+  )
+
+  b = registry.slice(digits, start, end)
+  joined = registry.join(a, b)
+  expect registry.text(joined) == expected and registry.join(b, a) == joined
+  expect joined.covers(a) and joined.covers(b) and not joined.covers(digits)
+}
+
+test "spans of different texts can't be joined, even if the texts and labels are equal" {
+  var registry = Registry<Int>.new()
+  text = each("", "same")
+  end = registry.slice(registry.add(text, 1), text.size, text.size)
+  start = registry.slice(registry.add(text, 1), 0, 0)
+  expect registry.join(end, start) fails :different_texts(end, start)
+  expect registry.join(start, end) fails :different_texts(start, end)
 }
