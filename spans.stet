@@ -41,7 +41,10 @@ Error is Shown {
   }
 }
 
-type Source<Label> { text: Text, label: Label }
+type Source<Label> { text: Text, label: Label, origin: Origin? }
+
+// The number of the span's text is kept too, so that following a chain takes no searches.
+type Origin { span: Span, source: Size }
 
 // Text number i has the offsets from starts[i] to starts[i] + its size, inclusive. That last one is
 // what keeps an empty span at a text's end from being taken for the start of the next text.
@@ -56,6 +59,11 @@ pub type Registry<Label> {
     every i in 0..j { @starts[i] + @sources[i].text.size < @starts[j] }
   }
 
+  // An origin is always in an earlier text, which is why chains end.
+  claim every i, source in @sources {
+    if source.origin is some(origin) { origin.source < i and @holds(origin.source, origin.span) }
+  }
+
 pub fn Registry.new() -> Registry<Label> {
   claim result.size() == 0
 
@@ -65,20 +73,29 @@ pub fn Registry.new() -> Registry<Label> {
 // The number of texts.
 pub fn Registry.size(self) -> Size { @sources.size }
 
-// Keeps a text, and returns the span of all of it.
-pub fn Registry.add(edit self, take text: Text, take label: Label) -> Span {
+// Keeps a text, and returns the span of all of it. `origin` is the span that included or expanded
+// it. This only fails if that isn't one of this registry's spans.
+pub fn Registry.add(edit self, take text: Text, take label: Label, origin: Span? = none) -> Span
+    fails Error {
   spec added = old @size()
 
-  claim @size() == added + 1 and @extends(old self)
-  claim @is_whole(added, result) and @sources[added].text == old text
-  claim identical(@sources[added].label, old label)
+  claim fails == (origin is some(span) and not (old self).knows(span))
+  claim if fails { identical(self, old self) }
+  claim @extends(old self)
+  claim if succeeds { @size() == added + 1 and @is_whole(added, result) }
+  claim if succeeds {
+    @sources[added].text == old text and @origin_of(added) == origin
+  }
 
+  claim if succeeds { identical(@sources[added].label, old label) }
+
+  checked_origin = origin.map(span => Origin { span, source: @find(span) })
   start = @next_start
   @next_start = Size.of(start + text.size + 1) else panic("every text is held in memory")
-  span = Span { start, end: start + text.size }
+  whole = Span { start, end: start + text.size }
   @starts.push(start)
-  @sources.push(Source { text, label })
-  span
+  @sources.push(Source { text, label, origin: checked_origin })
+  whole
 }
 
 // Returns a part of a span. `start` and `end` count bytes from the span's own start, so for the
@@ -160,6 +177,40 @@ pub fn Registry.whole(self, span: Span) -> Span fails Error {
   Span { start: @starts[i], end: @starts[i] + @sources[i].text.size }
 }
 
+// Returns the span that included or expanded a span's text, or none if it was added without one.
+pub fn Registry.origin(self, span: Span) -> Span? fails Error {
+  claim succeeds == @knows(span)
+  claim if succeeds { @has_origin(span, result) }
+  claim if succeeds and result is some(origin) { @knows(origin) and origin.end < span.start }
+
+  @sources[@find(span)].origin?.span
+}
+
+// Returns a span's origin, that one's origin and so on, ending in a text that has none. The span
+// itself isn't in the list.
+pub fn Registry.origins(self, span: Span) -> List<Span> fails Error {
+  claim terminates
+  claim succeeds == @knows(span)
+  claim if succeeds { result.size < @size() and @has_origin(span, result.get(0)) }
+  claim if succeeds {
+    every n, link in result { @knows(link) and @has_origin(link, result.get(n + 1)) }
+  }
+
+  var chain = List<Span>(), i = @find(span)
+  while @sources[i].origin is some(origin) {
+    decreases i
+    invariant 0 <= i and i + chain.size < @size() and @holds(i, chain.last() else span)
+    invariant chain.is_empty() or @has_origin(span, chain[0])
+    invariant every link in chain { @knows(link) }
+    invariant every n in 1..chain.size { @has_origin(chain[n - 1], chain[n]) }
+
+    chain.push(origin.span)
+    i = origin.source
+  }
+
+  chain
+}
+
 // Returns the number of the one text that holds the span.
 fn Registry.find(self, span: Span) -> Size fails Error {
   claim succeeds == @knows(span)
@@ -204,6 +255,15 @@ pub spec fn Registry.characters(self, i: Int, span: Span) -> [u8] {
   require @holds(i, span)
 
   @sources[i].text.bytes[span.start - @starts[i]..span.end - @starts[i]]
+}
+
+pub spec fn Registry.origin_of(self, i: Int) -> Span? { (try @sources.get(i)).origin?.span }
+
+// Whether `origin` is what the span's text was added with.
+pub spec fn Registry.has_origin(self, span: Span, origin: Span?) -> Bool {
+  every i in 0..@sources.size {
+    if @holds(i, span) { @origin_of(i) == origin }
+  }
 }
 
 // Whether this has all of an earlier registry's texts, just as they were.

@@ -48,6 +48,8 @@ test "a span that this registry can't have issued is refused" {
   expect registry.slice(foreign, 0, 0) fails :unknown_span(_)
   expect registry.join(foreign, own) fails :unknown_span(_)
   expect registry.join(own, foreign) fails :unknown_span(_)
+  expect registry.origin(foreign) fails :unknown_span(_)
+  expect registry.origins(foreign) fails :unknown_span(_)
 }
 
 unique type Ticket { number: Int }
@@ -92,4 +94,34 @@ test "spans of different texts can't be joined, even if the texts and labels are
   start = registry.slice(registry.add(text, 1), 0, 0)
   expect registry.join(end, start) fails :different_texts(end, start)
   expect registry.join(start, end) fails :different_texts(start, end)
+}
+
+test "origins lead outward, and pass over unrelated texts" {
+  var registry = Registry<Text>.new()
+  main = registry.add("include lib", "main")
+  include = registry.slice(main, 0, 11)
+  lib = registry.add("x = twice!(y)", "lib", include)
+  _ = registry.add("unrelated", "other", include)
+  call = registry.slice(lib, 4, 13)
+  plus = registry.slice(registry.add("y + y", "twice!", call), 2, 3)
+  expect registry.origin(plus) == call and registry.origins(plus) == [call, include]
+  expect registry.origin(main) is none and registry.origins(main).is_empty()
+}
+
+test "a text can't be made its own origin by borrowing the span that it's about to get" {
+  var registry = Registry<Int>.new()
+  _ = registry.add("first", 1)
+  var twin = copy registry
+  upcoming = twin.add("second", 2)
+  expect registry.add("second", 2, upcoming) fails :unknown_span(_)
+  expect registry.size() == 1 and registry.add("second", 2) == upcoming
+}
+
+test "a chain may be far deeper than the stack" {
+  var registry = Registry<Int>.new()
+  root = registry.add("", 0)
+  var span = root
+  for depth in 1..=100_000 { span = registry.add("", depth, span) }
+  chain = registry.origins(span)
+  expect chain.size == 100_000 and chain.last() == root
 }
