@@ -7,6 +7,9 @@ pub module
 
 must only panic explicitly
 
+import cost
+import ./search { binary_digits, count_up_to }
+
 // A stretch of whole characters in one text, from `start` up to but not including `end`. These are
 // the registry's offsets, and not positions in the text. Nothing ties a span to one registry, so
 // use it only with the one that issued it.
@@ -151,6 +154,8 @@ pub fn Registry.text(self, span: Span) -> Str fails Error {
     if succeeds and @holds(i, span) { result.bytes == @characters(i, span) }
   }
 
+  claim cost.steps() <= binary_digits(@size())
+
   i = @find(span)
   @sources[i].text[span.start - @starts[i]..span.end - @starts[i]]
 }
@@ -162,6 +167,8 @@ pub fn Registry.label(self, span: Span) -> read Label fails Error {
     if succeeds and @holds(i, span) { identical(result, @sources[i].label) }
   }
 
+  claim cost.steps() <= binary_digits(@size())
+
   @sources[@find(span)].label
 }
 
@@ -172,6 +179,8 @@ pub fn Registry.whole(self, span: Span) -> Span fails Error {
   claim every i in 0..@size() {
     if succeeds and @holds(i, span) { @is_whole(i, result) }
   }
+
+  claim cost.steps() <= binary_digits(@size())
 
   i = @find(span)
   Span { start: @starts[i], end: @starts[i] + @sources[i].text.size }
@@ -220,7 +229,9 @@ fn Registry.find(self, span: Span) -> Size fails Error {
     if @holds(i, span) { succeeds and result == i }
   }
 
-  i = @starts.partition_point(start => start <= span.start) - 1
+  claim cost.steps() <= binary_digits(@size())
+
+  i = count_up_to(@starts, span.start) - 1
   if i < 0 { fail :unknown_span(span) }
 
   // An offset that's past the end of a text isn't a boundary either.
