@@ -1,0 +1,131 @@
+// Where a text's lines start.
+
+import cost
+import ./search { binary_digits, count_up_to, is_rising }
+
+// Which characters end a line. CR LF is always a single ending.
+pub type LineEndings =
+  | lf_crlf_cr  // A CR by itself ends a line too, as in most editors and in language servers.
+  | lf_crlf     // A CR by itself is an ordinary character, as in Go and Rust.
+
+// An index of one text. It leaves out the first line, which always starts at 0, so that a one-line
+// text such as a macro's expansion needs no memory for it.
+pub type Lines { later_starts: List<Size> }
+  claim is_rising(@later_starts)
+
+const lf_or_cr = ascii_set("\n\r")
+
+pub fn Lines.new(text: [u8], endings: LineEndings) -> Lines {
+  claim result.describes(text, endings)
+
+  var later_starts = List<Size>(), at = 0
+  while text[at..].find_in(lf_or_cr) is some(distance) {
+    decreases text.size - at
+    invariant 0 <= at <= text.size and is_rising(later_starts)
+    invariant lists_starts(later_starts, text, at, endings)
+
+    next = at + distance + 1
+    proof no_endings_between(text, at, next - 1, endings)
+    if text[next - 1] == '\n' or (endings == :lf_crlf_cr and text.get(next) != '\n') {
+      later_starts.push(next)
+    }
+
+    at = next
+  }
+
+  proof no_endings_between(text, at, text.size, endings)
+  Lines { later_starts }
+}
+
+pub fn Lines.count(self) -> Size { @later_starts.size + 1 }
+
+// Returns the offset at which a line starts. Lines are numbered from 1.
+pub fn Lines.start(self, number: Int) -> Size {
+  require 1 <= number <= @count()
+
+  if number == 1 { 0 } else { @later_starts[number - 2] }
+}
+
+// Returns the number of the line that an offset is on. A line's ending is part of it.
+pub fn Lines.number_at(self, offset: Size) -> Size {
+  claim 1 <= result <= @count() and @start(result) <= offset
+  claim result == @count() or offset < @start(result + 1)
+  claim cost.steps() <= binary_digits(@count() - 1)
+
+  count_up_to(@later_starts, offset) + 1
+}
+
+// Whether a line ending finishes just before `at`.
+pub spec fn follows_ending(text: [u8], at: Int, endings: LineEndings) -> Bool {
+  if not 1 <= at <= text.size { return false }
+  is_lone_cr = text[at - 1] == '\r' and (at == text.size or text[at] != '\n')
+  text[at - 1] == '\n' or (is_lone_cr and endings == :lf_crlf_cr)
+}
+
+// The line that `at` is on, by counting from the top.
+pub spec fn line_of(text: [u8], at: Int, endings: LineEndings) -> Int {
+  claim result >= 1
+
+  if at <= 0 {
+    1
+  } else {
+    line_of(text, at - 1, endings) + Int(follows_ending(text, at, endings))
+  }
+}
+
+// Where that line starts, by walking back to the last ending.
+pub spec fn line_start_of(text: [u8], at: Int, endings: LineEndings) -> Int {
+  claim 0 <= result <= max(at, 0)
+
+  if at <= 0 { return 0 }
+  if follows_ending(text, at, endings) { at } else { line_start_of(text, at - 1, endings) }
+}
+
+pub spec fn Lines.describes(self, text: [u8], endings: LineEndings) -> Bool {
+  lists_starts(@later_starts, text, text.size, endings)
+}
+
+// Whether `starts` has all the lines after the first that start by `end`, and nothing else.
+spec fn lists_starts(starts: [Size], text: [u8], end: Int, endings: LineEndings) -> Bool {
+  starts.size + 1 == line_of(text, end, endings) and every i, start in starts {
+    start <= end and follows_ending(text, start, endings) and line_of(text, start, endings) == i + 2
+  }
+}
+
+proof fn no_endings_between(text: [u8], from: Int, to: Int, endings: LineEndings) {
+  require 0 <= from <= to <= text.size
+  require every i in from..to { text[i] != '\n' and text[i] != '\r' }
+  decreases to - from
+
+  claim line_of(text, to, endings) == line_of(text, from, endings)
+
+  if from < to { no_endings_between(text, from, to - 1, endings) }
+}
+
+// A search of the index gives the same line as counting does.
+pub proof fn index_agrees(lines: Lines, text: [u8], endings: LineEndings, at: Int, number: Int) {
+  require lines.describes(text, endings), 0 <= at <= text.size, 1 <= number <= lines.count()
+  require lines.start(number) <= at, number == lines.count() or at < lines.start(number + 1)
+
+  claim line_of(text, at, endings) == number
+  claim line_start_of(text, at, endings) == lines.start(number)
+
+  lines_rise(text, lines.start(number), at, endings)
+  if number == lines.count() {
+    lines_rise(text, at, text.size, endings)
+  } else {
+    lines_rise(text, at, lines.start(number + 1) - 1, endings)
+  }
+}
+
+proof fn lines_rise(text: [u8], from: Int, to: Int, endings: LineEndings) {
+  require 0 <= from <= to
+  decreases to - from
+
+  claim line_of(text, from, endings) <= line_of(text, to, endings)
+  claim if line_of(text, from, endings) == line_of(text, to, endings) {
+    line_start_of(text, from, endings) == line_start_of(text, to, endings)
+  }
+
+  if from < to { lines_rise(text, from, to - 1, endings) }
+}
