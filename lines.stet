@@ -46,6 +46,20 @@ pub fn Lines.start(self, number: Int) -> Size {
   if number == 1 { 0 } else { @later_starts[number - 2] }
 }
 
+// Returns the offsets at which a line of the indexed text starts and ends, leaving out its ending.
+pub fn Lines.content(self, text: Str, number: Int) -> (Size, Size) {
+  require 1 <= number <= @count()
+  proved require @describes(text, :lf_crlf) or @describes(text, :lf_crlf_cr)
+
+  claim result.0 <= result.1 and text.is_boundary(result.0) and text.is_boundary(result.1)
+
+  start = @start(number)
+  if number == @count() { return (start, text.size) }
+  next = @start(number + 1)
+  is_crlf = next - start >= 2 and text[next - 2] == '\r' and text[next - 1] == '\n'
+  (start, next - if is_crlf { 2 } else { 1 })
+}
+
 // Returns the number of the line that an offset is on. A line's ending is part of it.
 pub fn Lines.number_at(self, offset: Size) -> Size {
   claim 1 <= result <= @count() and @start(result) <= offset

@@ -8,6 +8,7 @@ pub module
 must only panic explicitly
 
 import cost
+import ./lines { Lines, line_of }
 import ./search { binary_digits, count_up_to }
 
 // A stretch of whole characters in one text, from `start` up to but not including `end`. These are
@@ -27,6 +28,14 @@ pub fn Span.covers(self, inner: Span) -> Bool {
   @start <= inner.start and inner.end <= @end
 }
 
+// A place in a text. `offset` counts bytes from the text's start, and lines are numbered from 1.
+pub data Position { offset: Size, line: Size }
+
+// `end` is just after the span's last character, so for an empty span it equals `start`.
+pub data Location { start: Position, end: Position }
+
+pub type LineEndings = lines.LineEndings
+
 pub type Error =
   | unknown_span(Span)           // This registry can't have issued the span.
   | out_of_range(Int, Int)       // The two offsets are backward, or reach outside the span.
@@ -44,7 +53,7 @@ Error is Shown {
   }
 }
 
-type Source<Label> { text: Text, label: Label, origin: Origin? }
+type Source<Label> { text: Text, label: Label, origin: Origin?, lines: Lines }
 
 // The number of the span's text is kept too, so that following a chain takes no searches.
 type Origin { span: Span, source: Size }
@@ -55,6 +64,7 @@ pub type Registry<Label> {
   starts: List<Size>,  // These are kept apart from the sources, so a search reads little memory.
   sources: List<Source<Label>>,
   next_start: Size,
+  line_endings: LineEndings,
 }
   claim @starts.size == @sources.size
   claim every i in 0..@starts.size { @starts[i] + @sources[i].text.size < @next_start }
@@ -62,15 +72,17 @@ pub type Registry<Label> {
     every i in 0..j { @starts[i] + @sources[i].text.size < @starts[j] }
   }
 
+  claim every source in @sources { source.lines.describes(source.text, @line_endings) }
+
   // An origin is always in an earlier text, which is why chains end.
   claim every i, source in @sources {
     if source.origin is some(origin) { origin.source < i and @holds(origin.source, origin.span) }
   }
 
-pub fn Registry.new() -> Registry<Label> {
-  claim result.size() == 0
+pub fn Registry.new(line_endings: LineEndings = :lf_crlf_cr) -> Registry<Label> {
+  claim result.size() == 0 and result.line_endings == line_endings
 
-  Registry { starts: [], sources: [], next_start: 0 }
+  Registry { starts: [], sources: [], next_start: 0, line_endings }
 }
 
 // The number of texts.
@@ -97,7 +109,8 @@ pub fn Registry.add(edit self, take text: Text, take label: Label, origin: Span?
   @next_start = Size.of(start + text.size + 1) else panic("every text is held in memory")
   whole = Span { start, end: start + text.size }
   @starts.push(start)
-  @sources.push(Source { text, label, origin: checked_origin })
+  line_index = Lines.new(text, @line_endings)
+  @sources.push(Source { text, label, origin: checked_origin, lines: line_index })
   whole
 }
 
@@ -186,6 +199,55 @@ pub fn Registry.whole(self, span: Span) -> Span fails Error {
   Span { start: @starts[i], end: @starts[i] + @sources[i].text.size }
 }
 
+// Returns where a span starts and ends in its text.
+pub fn Registry.locate(self, span: Span) -> Location fails Error {
+  claim succeeds == @knows(span)
+  claim every i in 0..@size() {
+    if succeeds and @holds(i, span) {
+      @is_position(i, span.start, result.start) and @is_position(i, span.end, result.end)
+    }
+  }
+
+  claim every i in 0..@size() {
+    if @holds(i, span) {
+      cost.steps() <= binary_digits(@size()) + 2 * binary_digits(@sources[i].lines.count() - 1)
+    }
+  }
+
+  i = @find(span)
+  Location {
+    start: @position(i, span.start - @starts[i]),
+    end: @position(i, span.end - @starts[i]),
+  }
+}
+
+fn Registry.position(self, i: Size, offset: Size) -> Position {
+  proved require i < @size() and offset <= @sources[i].text.size
+
+  claim @is_position(i, @starts[i] + offset, result)
+  claim cost.steps() <= binary_digits(@sources[i].lines.count() - 1)
+
+  source = @sources[i]
+  line = source.lines.number_at(offset)
+  proof lines.index_agrees(source.lines, source.text, @line_endings, offset, line)
+  Position { offset, line }
+}
+
+// Returns a line of the span's text, without its ending, or none if there's no such line. A text
+// has one more line than it has endings, so its last line may be empty.
+pub fn Registry.line(self, span: Span, number: Int) -> Span? fails Error {
+  claim succeeds == @knows(span)
+  claim every i in 0..@size() {
+    if succeeds and @holds(i, span) and result is some(line) { @holds(i, line) }
+  }
+
+  i = @find(span)
+  source = @sources[i]
+  if not 1 <= number <= source.lines.count() { return none }
+  (start, end) = source.lines.content(source.text, number)
+  Span { start: @starts[i] + start, end: @starts[i] + end }
+}
+
 // Returns the span that included or expanded a span's text, or none if it was added without one.
 pub fn Registry.origin(self, span: Span) -> Span? fails Error {
   claim succeeds == @knows(span)
@@ -268,6 +330,15 @@ pub spec fn Registry.characters(self, i: Int, span: Span) -> [u8] {
   @sources[i].text.bytes[span.start - @starts[i]..span.end - @starts[i]]
 }
 
+// Whether `position` is what counting from the top of text number i gives for the registry's
+// offset.
+pub spec fn Registry.is_position(self, i: Int, offset: Int, position: Position) -> Bool {
+  require 0 <= i < @sources.size
+
+  position.offset == offset - @starts[i]
+    and position.line == line_of(@sources[i].text, position.offset, @line_endings)
+}
+
 pub spec fn Registry.origin_of(self, i: Int) -> Span? { (try @sources.get(i)).origin?.span }
 
 // Whether `origin` is what the span's text was added with.
@@ -279,7 +350,9 @@ pub spec fn Registry.has_origin(self, span: Span, origin: Span?) -> Bool {
 
 // Whether this has all of an earlier registry's texts, just as they were.
 pub spec fn Registry.extends(self, earlier: Registry<Label>) -> Bool {
-  earlier.sources.size <= @sources.size and every i in 0..earlier.sources.size {
-    @starts[i] == earlier.starts[i] and identical(@sources[i], earlier.sources[i])
-  }
+  @line_endings == earlier.line_endings
+    and earlier.sources.size <= @sources.size
+    and every i in 0..earlier.sources.size {
+      @starts[i] == earlier.starts[i] and identical(@sources[i], earlier.sources[i])
+    }
 }

@@ -50,6 +50,8 @@ test "a span that this registry can't have issued is refused" {
   expect registry.join(own, foreign) fails :unknown_span(_)
   expect registry.origin(foreign) fails :unknown_span(_)
   expect registry.origins(foreign) fails :unknown_span(_)
+  expect registry.locate(foreign) fails :unknown_span(_)
+  expect registry.line(foreign, 1) fails :unknown_span(_)
 }
 
 unique type Ticket { number: Int }
@@ -125,3 +127,25 @@ test "a chain may be far deeper than the stack" {
   chain = registry.origins(span)
   expect chain.size == 100_000 and chain.last() == root
 }
+
+test "offsets and lines count from the top of the span's own text" {
+  var registry = Registry<Int>.new()
+  _ = registry.add("other\nlines\n", 1)
+  text = registry.add("one\r\ntwo\nthree\n", 2)
+  Location { start, end } = registry.locate(registry.slice(text, 6, 15))
+  expect (start.offset, start.line) == (6, 2) and (end.offset, end.line) == (15, 4)
+}
+
+fn all_lines(text: Str, endings: LineEndings) -> List<Text> {
+  var registry = Registry<Int>.new(line_endings: endings), found = List<Text>()
+  _ = registry.add("other\nlines", 1)
+  span = registry.add(text, 2)
+  expect registry.line(span, each(0, -1, Int.min_value(), Int.max_value())) is none
+  while registry.line(span, found.size + 1) is some(line) { found.push(registry.text(line)) }
+  found
+}
+
+expect all_lines("", :lf_crlf_cr) == [""]
+expect all_lines("é\r\nb\n\nc", :lf_crlf_cr) == ["é", "b", "", "c"]
+expect all_lines("a\r\r\n\rb\r", :lf_crlf_cr) == ["a", "", "", "b", ""]
+expect all_lines("a\r\r\n\rb\r", :lf_crlf) == ["a\r", "\rb\r"]
