@@ -1,0 +1,110 @@
+// How wide a stretch of a text is, in a time that doesn't depend on its length. Counting along the
+// line would make it quadratic to locate every token of a minified file.
+
+import cost
+
+// What a column counts. A tab, a combining mark and a byte order mark each count as any other
+// character does.
+pub type ColumnUnit =
+  | characters  // Unicode code points.
+  | utf16       // UTF-16 code units, as JavaScript and language servers count.
+  | bytes       // Bytes of UTF-8.
+
+const block_size = 128
+
+// An index of one text. widths[k] is the width of its first k + 1 blocks. There are none if the
+// unit is :bytes, which is the unit for any ASCII text, since they all agree there.
+pub type Columns { unit: ColumnUnit, widths: List<Size> }
+
+pub fn Columns.new(text: [u8], unit: ColumnUnit) -> Columns {
+  claim result.describes(text, unit)
+
+  if unit == :bytes or text.is_ascii() { return Columns { unit: :bytes, widths: [] } }
+
+  var widths = List<Size>(), total = 0
+  for block in 0..text.size / block_size {
+    invariant widths.size == block and total == width_of(text[..block * block_size], unit)
+    invariant every k, width in widths { width == width_of(text[..(k + 1) * block_size], unit) }
+
+    proof widths_add(text, block * block_size, (block + 1) * block_size, unit)
+    total += count_width(text[block * block_size..(block + 1) * block_size], unit)
+    widths.push(total)
+  }
+
+  Columns { unit, widths }
+}
+
+// Returns the width of text[start..end], where `text` is the one that was indexed.
+pub fn Columns.width(self, text: [u8], start: Size, end: Size) -> Size {
+  proved require start <= end <= text.size and @has_blocks_of(text)
+
+  claim result == width_of(text[start..end], @unit)
+  claim cost.steps() <= 4 * block_size
+
+  if @unit == :bytes { return end - start }
+  if end - start <= block_size { return count_width(text[start..end], @unit) }
+  proof widths_add(text, start, end, @unit)
+  @width_before(text, end) - @width_before(text, start)
+}
+
+fn Columns.width_before(self, text: [u8], at: Size) -> Size {
+  proved require at <= text.size and @unit != :bytes and @has_blocks_of(text)
+
+  claim result == width_of(text[..at], @unit)
+  claim cost.steps() <= 2 * block_size
+
+  blocks = at / block_size
+  proof widths_add(text, blocks * block_size, at, @unit)
+  rest = count_width(text[blocks * block_size..at], @unit)
+  if blocks == 0 { rest } else { @widths[blocks - 1] + rest }
+}
+
+// A block may begin or end inside a character, which counts in the block that has its first byte.
+fn count_width(text: [u8], unit: ColumnUnit) -> Size {
+  claim result == width_of(text, unit)
+  claim cost.steps() <= 2 * text.size
+
+  proof counts_characters(text)
+
+  match unit {
+    :characters => text.count(byte => (byte & 0xc0) != 0x80)
+    :utf16 => text.count(byte => (byte & 0xc0) != 0x80) + text.count(byte => byte >= 0xf0)
+    :bytes => text.size
+  }
+}
+
+// In UTF-16, a character takes two units just if it takes four bytes, which start with 0xf0 or
+// more.
+pub spec fn width_of(text: [u8], unit: ColumnUnit) -> Int {
+  match unit {
+    :characters => text.char_count()
+    :utf16 => text.char_count() + text.count(byte => byte >= 0xf0)
+    :bytes => text.size
+  }
+}
+
+pub spec fn Columns.describes(self, text: [u8], unit: ColumnUnit) -> Bool {
+  @has_blocks_of(text)
+    and (@unit == unit or (@unit == :bytes and every byte in text { byte < 128 }))
+}
+
+pub spec fn Columns.has_blocks_of(self, text: [u8]) -> Bool {
+  @unit == :bytes
+    or (@widths.size == text.size / block_size
+      and every k, width in @widths { width == width_of(text[..(k + 1) * block_size], @unit) })
+}
+
+proof fn widths_add(text: [u8], start: Int, end: Int, unit: ColumnUnit) {
+  require 0 <= start <= end <= text.size
+
+  claim width_of(text[..start], unit) + width_of(text[start..end], unit)
+    == width_of(text[..end], unit)
+}
+
+proof fn counts_characters(text: [u8]) {
+  decreases text.size
+
+  claim text.char_count() == text.count(byte => (byte & 0xc0) != 0x80)
+
+  if text.size > 0 { counts_characters(text[..text.size - 1]) }
+}
