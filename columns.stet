@@ -38,9 +38,13 @@ pub fn Columns.new(text: [u8], unit: ColumnUnit) -> Columns {
 pub fn Columns.width(self, text: [u8], start: Size, end: Size) -> Size {
   proved require start <= end <= text.size and @has_blocks_of(text)
 
-  claim result == width_of(text[start..end], @unit)
+  claim every unit: ColumnUnit {
+    if @describes(text, unit) { result == width_of(text[start..end], unit) }
+  }
+
   claim cost.steps() <= 4 * block_size
 
+  proof units_agree_on_ascii(text[start..end])
   if @unit == :bytes { return end - start }
   if end - start <= block_size { return count_width(text[start..end], @unit) }
   proof widths_add(text, start, end, @unit)
@@ -107,4 +111,14 @@ proof fn counts_characters(text: [u8]) {
   claim text.char_count() == text.count(byte => (byte & 0xc0) != 0x80)
 
   if text.size > 0 { counts_characters(text[..text.size - 1]) }
+}
+
+proof fn units_agree_on_ascii(text: [u8]) {
+  decreases text.size
+
+  claim if every byte in text { byte < 128 } {
+    width_of(text, :characters) == text.size and width_of(text, :utf16) == text.size
+  }
+
+  if text.size > 0 { units_agree_on_ascii(text[..text.size - 1]) }
 }

@@ -8,7 +8,8 @@ pub module
 must only panic explicitly
 
 import cost
-import ./lines { Lines, line_of }
+import ./columns { Columns, width_of }
+import ./lines { Lines, line_of, line_start_of }
 import ./search { binary_digits, count_up_to }
 
 // A stretch of whole characters in one text, from `start` up to but not including `end`. These are
@@ -28,12 +29,17 @@ pub fn Span.covers(self, inner: Span) -> Bool {
   @start <= inner.start and inner.end <= @end
 }
 
-// A place in a text. `offset` counts bytes from the text's start, and lines are numbered from 1.
-pub data Position { offset: Size, line: Size }
+// A place in a text. `offset` counts bytes from the text's start, and lines and columns start at 1.
+pub data Position { offset: Size, line: Size, column: Size }
+
+Position is Shown {
+  fn text(self) -> Text { "{@line}:{@column}" }
+}
 
 // `end` is just after the span's last character, so for an empty span it equals `start`.
 pub data Location { start: Position, end: Position }
 
+pub type ColumnUnit = columns.ColumnUnit
 pub type LineEndings = lines.LineEndings
 
 pub type Error =
@@ -53,7 +59,7 @@ Error is Shown {
   }
 }
 
-type Source<Label> { text: Text, label: Label, origin: Origin?, lines: Lines }
+type Source<Label> { text: Text, label: Label, origin: Origin?, lines: Lines, columns: Columns }
 
 // The number of the span's text is kept too, so that following a chain takes no searches.
 type Origin { span: Span, source: Size }
@@ -64,6 +70,7 @@ pub type Registry<Label> {
   starts: List<Size>,  // These are kept apart from the sources, so a search reads little memory.
   sources: List<Source<Label>>,
   next_start: Size,
+  column_unit: ColumnUnit,
   line_endings: LineEndings,
 }
   claim @starts.size == @sources.size
@@ -73,16 +80,21 @@ pub type Registry<Label> {
   }
 
   claim every source in @sources { source.lines.describes(source.text, @line_endings) }
+  claim every source in @sources { source.columns.describes(source.text, @column_unit) }
 
   // An origin is always in an earlier text, which is why chains end.
   claim every i, source in @sources {
     if source.origin is some(origin) { origin.source < i and @holds(origin.source, origin.span) }
   }
 
-pub fn Registry.new(line_endings: LineEndings = :lf_crlf_cr) -> Registry<Label> {
-  claim result.size() == 0 and result.line_endings == line_endings
+pub fn Registry.new(
+  column_unit: ColumnUnit = :characters,
+  line_endings: LineEndings = :lf_crlf_cr,
+) -> Registry<Label> {
+  claim result.size() == 0
+  claim result.column_unit == column_unit and result.line_endings == line_endings
 
-  Registry { starts: [], sources: [], next_start: 0, line_endings }
+  Registry { starts: [], sources: [], next_start: 0, column_unit, line_endings }
 }
 
 // The number of texts.
@@ -109,8 +121,14 @@ pub fn Registry.add(edit self, take text: Text, take label: Label, origin: Span?
   @next_start = Size.of(start + text.size + 1) else panic("every text is held in memory")
   whole = Span { start, end: start + text.size }
   @starts.push(start)
-  line_index = Lines.new(text, @line_endings)
-  @sources.push(Source { text, label, origin: checked_origin, lines: line_index })
+  @sources.push(Source {
+    lines: Lines.new(text, @line_endings),
+    columns: Columns.new(text, @column_unit),
+    text,
+    label,
+    origin: checked_origin,
+  })
+
   whole
 }
 
@@ -210,7 +228,7 @@ pub fn Registry.locate(self, span: Span) -> Location fails Error {
 
   claim every i in 0..@size() {
     if @holds(i, span) {
-      cost.steps() <= binary_digits(@size()) + 2 * binary_digits(@sources[i].lines.count() - 1)
+      cost.steps() <= binary_digits(@size()) + 2 * @steps_to_position(i)
     }
   }
 
@@ -225,12 +243,13 @@ fn Registry.position(self, i: Size, offset: Size) -> Position {
   proved require i < @size() and offset <= @sources[i].text.size
 
   claim @is_position(i, @starts[i] + offset, result)
-  claim cost.steps() <= binary_digits(@sources[i].lines.count() - 1)
+  claim cost.steps() <= @steps_to_position(i)
 
   source = @sources[i]
   line = source.lines.number_at(offset)
   proof lines.index_agrees(source.lines, source.text, @line_endings, offset, line)
-  Position { offset, line }
+  line_start = source.lines.start(line)
+  Position { offset, line, column: source.columns.width(source.text, line_start, offset) + 1 }
 }
 
 // Returns a line of the span's text, without its ending, or none if there's no such line. A text
@@ -335,8 +354,20 @@ pub spec fn Registry.characters(self, i: Int, span: Span) -> [u8] {
 pub spec fn Registry.is_position(self, i: Int, offset: Int, position: Position) -> Bool {
   require 0 <= i < @sources.size
 
-  position.offset == offset - @starts[i]
-    and position.line == line_of(@sources[i].text, position.offset, @line_endings)
+  text = @sources[i].text.bytes
+  at = offset - @starts[i]
+  0 <= at <= text.size
+    and position.offset == at
+    and position.line == line_of(text, at, @line_endings)
+    and position.column
+      == 1 + width_of(text[line_start_of(text, at, @line_endings)..at], @column_unit)
+}
+
+// A search of the text's lines, and a fixed allowance for the column.
+pub spec fn Registry.steps_to_position(self, i: Int) -> Int {
+  require 0 <= i < @sources.size
+
+  binary_digits(@sources[i].lines.count() - 1) + 512
 }
 
 pub spec fn Registry.origin_of(self, i: Int) -> Span? { (try @sources.get(i)).origin?.span }
@@ -350,7 +381,8 @@ pub spec fn Registry.has_origin(self, span: Span, origin: Span?) -> Bool {
 
 // Whether this has all of an earlier registry's texts, just as they were.
 pub spec fn Registry.extends(self, earlier: Registry<Label>) -> Bool {
-  @line_endings == earlier.line_endings
+  @column_unit == earlier.column_unit
+    and @line_endings == earlier.line_endings
     and earlier.sources.size <= @sources.size
     and every i in 0..earlier.sources.size {
       @starts[i] == earlier.starts[i] and identical(@sources[i], earlier.sources[i])

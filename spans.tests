@@ -149,3 +149,23 @@ expect all_lines("", :lf_crlf_cr) == [""]
 expect all_lines("é\r\nb\n\nc", :lf_crlf_cr) == ["é", "b", "", "c"]
 expect all_lines("a\r\r\n\rb\r", :lf_crlf_cr) == ["a", "", "", "b", ""]
 expect all_lines("a\r\r\n\rb\r", :lf_crlf) == ["a\r", "\rb\r"]
+
+test "columns count in the registry's unit, from the start of the line" {
+  (unit, expected) = each((ColumnUnit.characters, "2:4"), (:utf16, "2:5"), (:bytes, "2:8"))
+  var registry = Registry<Int>.new(column_unit: unit)
+  text = registry.add("é\n\té😀x", 1)
+  expect "{registry.locate(registry.slice(text, 10, 11)).start}" == expected
+}
+
+fn position_in(text: Str, offset: Int) -> Text {
+  var registry = Registry<Int>.new()
+  span = registry.slice(registry.add(text, 1), offset, offset)
+  "{registry.locate(span).start}"
+}
+
+expect position_in("", 0) == "1:1"
+expect position_in("é😀", 6) == "1:3"
+expect position_in("a\n", 2) == "2:1"
+expect position_in("a\rb", 2) == "2:1"
+expect position_in("a\r\nb", 2) == "1:3"
+expect position_in("\u{feff}a", 3) == "1:2"
