@@ -281,10 +281,7 @@ pub fn Registry.origin(self, span: Span) -> Span? fails Error {
 pub fn Registry.origins(self, span: Span) -> List<Span> fails Error {
   claim terminates
   claim succeeds == @knows(span)
-  claim if succeeds { result.size < @size() and @has_origin(span, result.get(0)) }
-  claim if succeeds {
-    every n, link in result { @knows(link) and @has_origin(link, result.get(n + 1)) }
-  }
+  claim if succeeds { @is_chain(span, result) and result.size < @size() }
 
   var chain = List<Span>(), i = @find(span)
   while @sources[i].origin is some(origin) {
@@ -377,6 +374,13 @@ pub spec fn Registry.has_origin(self, span: Span, origin: Span?) -> Bool {
   every i in 0..@sources.size {
     if @holds(i, span) { @origin_of(i) == origin }
   }
+}
+
+// Whether each link is the origin of the one before it, starting from the span, and the last has
+// none.
+pub spec fn Registry.is_chain(self, span: Span, links: [Span]) -> Bool {
+  @has_origin(span, links.get(0))
+    and every n, link in links { @knows(link) and @has_origin(link, links.get(n + 1)) }
 }
 
 // Whether this has all of an earlier registry's texts, just as they were.

@@ -1,0 +1,86 @@
+// Laws about several calls. This file is only here for its proofs, and users can't import it.
+import ./spans { Registry, Span }
+
+pub data Addition { text: Text, label: Int, origin: Span? }
+
+// Whatever is added, and whichever additions are refused, what was there stays as it was.
+pub fn add_all(edit registry: Registry<Int>, additions: [Addition]) {
+  claim registry.extends(old registry)
+
+  for addition in additions {
+    invariant registry.extends(old registry)
+
+    _ = registry.add(addition.text, addition.label, addition.origin) catch _ { continue }
+  }
+}
+
+// Any stretch of whole characters can be given a span, which reads them back after any additions.
+pub fn reads_back(
+  edit registry: Registry<Int>,
+  text: Str,
+  label: Int,
+  start: Int,
+  end: Int,
+  later: [Addition],
+) -> Bool {
+  require start <= end, text.is_boundary(start), text.is_boundary(end)
+
+  claim succeeds and result
+
+  spec added = registry.size()
+  whole = registry.add(text, label)
+  span = registry.slice(whole, start, end)
+  add_all(edit registry, later)
+  prove registry.holds(added, span)
+  registry.text(span) == text[start..end]
+    and registry.label(span) == label
+    and registry.whole(span) == whole
+    and registry.locate(span).start.offset == start
+    and registry.locate(span).end.offset == end
+}
+
+pub proof fn no_span_is_in_two_texts(registry: Registry<Int>, span: Span, i: Int, j: Int) {
+  claim if registry.holds(i, span) and registry.holds(j, span) { i == j }
+}
+
+pub proof fn answers_never_change(before: Registry<Int>, after: Registry<Int>, span: Span, n: Int) {
+  require after.extends(before), before.knows(span)
+
+  claim after.knows(span)
+  claim after.text(span) == before.text(span)
+  claim after.label(span) == before.label(span)
+  claim after.whole(span) == before.whole(span)
+  claim after.locate(span) == before.locate(span)
+  claim after.line(span, n) == before.line(span, n)
+  claim after.origin(span) == before.origin(span)
+}
+
+pub proof fn origins_never_change(before: Registry<Int>, after: Registry<Int>, span: Span) {
+  require after.extends(before), before.knows(span)
+
+  claim after.origins(span) == before.origins(span)
+
+  chains_agree(before, after, span, before.origins(span), after.origins(span))
+}
+
+proof fn chains_agree(
+  before: Registry<Int>,
+  after: Registry<Int>,
+  span: Span,
+  a: [Span],
+  b: [Span],
+) {
+  require after.extends(before), before.knows(span)
+  require before.is_chain(span, a), after.is_chain(span, b)
+  decreases a.size
+
+  claim a == b
+
+  prove a.get(0) == b.get(0)
+
+  if a.size > 0 { chains_agree(before, after, a[0], a[1..], b[1..]) }
+}
+
+pub proof fn join_ignores_order(registry: Registry<Int>, a: Span, b: Span) {
+  claim if registry.join(a, b) returns joined { registry.join(b, a) == joined }
+}
