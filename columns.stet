@@ -36,7 +36,9 @@ pub fn Columns.new(text: [u8], unit: ColumnUnit) -> Columns {
 
 // Returns the width of text[start..end], where `text` is the one that was indexed.
 pub fn Columns.width(self, text: [u8], start: Size, end: Size) -> Size {
-  proved require start <= end <= text.size and @has_blocks_of(text)
+  require start <= end <= text.size
+  require @unit == :bytes or @widths.size == text.size / block_size
+  proved require @has_blocks_of(text)
 
   claim every unit: ColumnUnit {
     if @describes(text, unit) { result == width_of(text[start..end], unit) }
