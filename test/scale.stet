@@ -1,0 +1,56 @@
+// Checks and times a million texts, a million lines, and a million characters on one line. If any
+// lookup scanned the texts, the lines or a whole line, this would take many minutes.
+import spans { Registry, Span }
+
+const count = 1_000_000
+
+data WrongAnswer { number: Int }
+
+// Visits each number below count once, in an order that the processor's cache can't follow.
+fn scattered(n: Int) -> Int { n * 618_031 % count }
+
+fn many_texts() {
+  var registry = Registry<Int>.new(), wholes = List<Span>()
+  timed("add a million texts, each expanded from the last", () => {
+    for n in 0..count { wholes.push(registry.add("x + y", n, wholes.last())) }
+  })
+
+  timed("find each one", () => {
+    for n in 0..count {
+      number = scattered(n)
+      if registry.label(wholes[number]) != number { fail WrongAnswer { number } }
+    }
+  })
+
+  timed("trace the last one's origins", () => {
+    chain = registry.origins(wholes[count - 1])
+    if chain.reversed() != wholes[..count - 1] { fail WrongAnswer { number: chain.size } }
+  })
+}
+
+// Locates the start of each copy of `piece` in a text that repeats it.
+fn one_text(name: Str, piece: Str, expected: fn(Int) -> (Int, Int)) {
+  var registry = Registry<Int>.new(), wholes = List<Span>()
+  text = piece.repeat(count)
+  timed("add {name} ({text.size / count} MB)", () => wholes.push(registry.add(text, 0)))
+  timed("slice and locate a million spans in it", () => {
+    for n in 0..count {
+      number = scattered(n)
+      at = number * piece.size
+      start = registry.locate(registry.slice(wholes[0], at, at + piece.size)).start
+      if (start.line, start.column) != expected(number) { fail WrongAnswer { number } }
+    }
+  })
+}
+
+fn timed<E>(name: Str, work: fn() fails E) fails E {
+  start = Clock.monotonic()
+  work()
+  Console.print("{name}: {(Clock.monotonic() - start).ms()} ms")
+}
+
+fn main() {
+  many_texts()
+  one_text("a million lines", "total = total + price * quantity // tax\n", n => (n + 1, 1))
+  one_text("one long line", "aé€😀", n => (1, 4 * n + 1))
+}
