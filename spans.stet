@@ -153,6 +153,8 @@ pub fn Registry.slice(self, span: Span, start: Int, end: Int) -> Span fails Erro
     if succeeds and @holds(i, span) { @holds(i, result) }
   }
 
+  claim cost.steps() <= binary_digits(@size())
+
   text = @text(span)
   if not 0 <= start <= end <= text.size { fail :out_of_range(start, end) }
   if not text.is_boundary(start) { fail :inside_character(start) }
@@ -173,6 +175,8 @@ pub fn Registry.join(self, a: Span, b: Span) -> Span fails Error {
   claim every other: Span {
     if succeeds and other.covers(a) and other.covers(b) { other.covers(result) }
   }
+
+  claim cost.steps() <= 2 * binary_digits(@size())
 
   if @find(a) != @find(b) { fail :different_texts(a, b) }
   Span { start: min(a.start, b.start), end: max(a.end, b.end) }
@@ -260,6 +264,8 @@ pub fn Registry.line(self, span: Span, number: Int) -> Span? fails Error {
     if succeeds and @holds(i, span) and result is some(line) { @holds(i, line) }
   }
 
+  claim cost.steps() <= binary_digits(@size())
+
   i = @find(span)
   source = @sources[i]
   if not 1 <= number <= source.lines.count() { return none }
@@ -272,6 +278,7 @@ pub fn Registry.origin(self, span: Span) -> Span? fails Error {
   claim succeeds == @knows(span)
   claim if succeeds { @has_origin(span, result) }
   claim if succeeds and result is some(origin) { @knows(origin) and origin.end < span.start }
+  claim cost.steps() <= binary_digits(@size())
 
   @sources[@find(span)].origin?.span
 }
