@@ -24,7 +24,6 @@ pub fn Columns.new(text: [u8], unit: ColumnUnit) -> Columns {
   var widths = List<Size>(), total = 0
   for block in 0..text.size / block_size {
     invariant widths.size == block and total == width_of(text[..block * block_size], unit)
-    invariant every k, width in widths { width == width_of(text[..(k + 1) * block_size], unit) }
 
     proof widths_add(text, block * block_size, (block + 1) * block_size, unit)
     total += count_width(text[block * block_size..(block + 1) * block_size], unit)

@@ -21,11 +21,9 @@ pub fn Lines.new(text: [u8], endings: LineEndings) -> Lines {
   var later_starts = List<Size>(), at = 0
   while text[at..].find_in(lf_or_cr) is some(distance) {
     decreases text.size - at
-    invariant 0 <= at <= text.size and is_rising(later_starts)
     invariant lists_starts(later_starts, text, at, endings)
 
     next = at + distance + 1
-    proof no_endings_between(text, at, next - 1, endings)
     if text[next - 1] == '\n' or (endings == :lf_crlf_cr and text.get(next) != '\n') {
       later_starts.push(next)
     }
@@ -33,7 +31,6 @@ pub fn Lines.new(text: [u8], endings: LineEndings) -> Lines {
     at = next
   }
 
-  proof no_endings_between(text, at, text.size, endings)
   Lines { later_starts }
 }
 
@@ -106,16 +103,6 @@ spec fn lists_starts(starts: [Size], text: [u8], end: Int, endings: LineEndings)
   }
 }
 
-proof fn no_endings_between(text: [u8], from: Int, to: Int, endings: LineEndings) {
-  require 0 <= from <= to <= text.size
-  require every i in from..to { text[i] != '\n' and text[i] != '\r' }
-  decreases to - from
-
-  claim line_of(text, to, endings) == line_of(text, from, endings)
-
-  if from < to { no_endings_between(text, from, to - 1, endings) }
-}
-
 // A search of the index gives the same line as counting does.
 pub proof fn index_agrees(lines: Lines, text: [u8], endings: LineEndings, at: Int, number: Int) {
   require lines.describes(text, endings), 0 <= at <= text.size, 1 <= number <= lines.count()
@@ -123,23 +110,4 @@ pub proof fn index_agrees(lines: Lines, text: [u8], endings: LineEndings, at: In
 
   claim line_of(text, at, endings) == number
   claim line_start_of(text, at, endings) == lines.start(number)
-
-  lines_rise(text, lines.start(number), at, endings)
-  if number == lines.count() {
-    lines_rise(text, at, text.size, endings)
-  } else {
-    lines_rise(text, at, lines.start(number + 1) - 1, endings)
-  }
-}
-
-proof fn lines_rise(text: [u8], from: Int, to: Int, endings: LineEndings) {
-  require 0 <= from <= to
-  decreases to - from
-
-  claim line_of(text, from, endings) <= line_of(text, to, endings)
-  claim if line_of(text, from, endings) == line_of(text, to, endings) {
-    line_start_of(text, from, endings) == line_start_of(text, to, endings)
-  }
-
-  if from < to { lines_rise(text, from, to - 1, endings) }
 }

@@ -8,8 +8,6 @@ pub fn add_all(edit registry: Registry<Int>, additions: [Addition]) {
   claim registry.extends(old registry)
 
   for addition in additions {
-    invariant registry.extends(old registry)
-
     _ = registry.add(addition.text, addition.label, addition.origin) catch _ { continue }
   }
 }
@@ -27,11 +25,9 @@ pub fn reads_back(
 
   claim succeeds and result
 
-  spec added = registry.size()
   whole = registry.add(text, label)
   span = registry.slice(whole, start, end)
   add_all(edit registry, later)
-  prove registry.holds(added, span)
   registry.text(span) == text[start..end]
     and registry.label(span) == label
     and registry.whole(span) == whole

@@ -14,9 +14,11 @@ pub fn count_up_to(offsets: [Size], at: Size) -> Size {
   var low = 0, count = offsets.size
   while count > 0 {
     invariant 0 <= low and low + count <= offsets.size
-    invariant every i in 0..low { offsets[i] <= at }
-    invariant every i in low + count..offsets.size { at < offsets[i] }
     invariant cost.steps() + binary_digits(count) <= binary_digits(offsets.size)
+
+    // Only the `count` offsets from `low` on are still undecided.
+    invariant (every i in 0..low { offsets[i] <= at })
+      and every i in low + count..offsets.size { at < offsets[i] }
 
     // Multiplying avoids a branch that the processor couldn't predict.
     half = count / 2
