@@ -10,6 +10,7 @@ const files: Map<Text, Text> = Map.of_pairs([
 // Each text's label is its file's name, and each setting is just the span of its value.
 type Loader { sources: Registry<Text>, settings: Map<Text, Span> = Map() }
 
+// allow(may-not-terminate): `include` refuses an open file, so no file is in a chain twice.
 fn Loader.load(edit self, name: Str, contents: Str, included_at: Span? = none) {
   file = @sources.add(contents, name, included_at)
   var number = 1
