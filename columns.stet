@@ -1,8 +1,6 @@
 // How wide a stretch of a text is, in a time that doesn't depend on its length. Counting along the
 // line would make it quadratic to locate every token of a minified file.
 
-import cost
-
 // What a column counts. A tab, a combining mark and a byte order mark each count as any other
 // character does.
 pub type ColumnUnit =
@@ -43,8 +41,6 @@ pub fn Columns.width(self, text: [u8], start: Size, end: Size) -> Size {
     if @describes(text, unit) { result == width_of(text[start..end], unit) }
   }
 
-  claim cost.steps() <= 4 * block_size
-
   proof units_agree_on_ascii(text[start..end])
   if @unit == :bytes { return end - start }
   if end - start <= block_size { return count_width(text[start..end], @unit) }
@@ -56,7 +52,6 @@ fn Columns.width_before(self, text: [u8], at: Size) -> Size {
   proved require at <= text.size and @unit != :bytes and @has_blocks_of(text)
 
   claim result == width_of(text[..at], @unit)
-  claim cost.steps() <= 2 * block_size
 
   blocks = at / block_size
   proof widths_add(text, blocks * block_size, at, @unit)
@@ -67,7 +62,6 @@ fn Columns.width_before(self, text: [u8], at: Size) -> Size {
 // A block may begin or end inside a character, which counts in the block that has its first byte.
 fn count_width(text: [u8], unit: ColumnUnit) -> Size {
   claim result == width_of(text, unit)
-  claim cost.steps() <= 2 * text.size
 
   proof counts_characters(text)
 

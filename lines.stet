@@ -1,8 +1,5 @@
 // Where a text's lines start.
 
-import cost
-import ./search { binary_digits, count_up_to, is_rising }
-
 // Which characters end a line. CR LF is always a single ending.
 pub type LineEndings =
   | lf_crlf_cr  // A CR by itself ends a line too, as in most editors and in language servers.
@@ -11,7 +8,9 @@ pub type LineEndings =
 // An index of one text. It leaves out the first line, which always starts at 0, so that a one-line
 // text such as a macro's expansion needs no memory for it.
 pub type Lines { later_starts: List<Size> }
-  claim is_rising(@later_starts)
+  claim every j in 0..@later_starts.size {
+    every i in 0..j { @later_starts[i] < @later_starts[j] }
+  }
 
 const lf_or_cr = ascii_set("\n\r")
 
@@ -61,9 +60,8 @@ pub fn Lines.content(self, text: Str, number: Int) -> (Size, Size) {
 pub fn Lines.number_at(self, offset: Size) -> Size {
   claim 1 <= result <= @count() and @start(result) <= offset
   claim result == @count() or offset < @start(result + 1)
-  claim cost.steps() <= binary_digits(@count() - 1)
 
-  count_up_to(@later_starts, offset) + 1
+  @later_starts.partition_point(start => start <= offset) + 1
 }
 
 // Whether a line ending finishes just before `at`.

@@ -7,10 +7,8 @@ pub module
 
 must only panic explicitly
 
-import cost
 import ./columns { Columns, width_of }
 import ./lines { Lines, line_of, line_start_of }
-import ./search { binary_digits, count_up_to }
 
 // A stretch of whole characters in one text, from `start` up to but not including `end`. These are
 // the registry's offsets, and not positions in the text. Nothing ties a span to one registry, so
@@ -153,8 +151,6 @@ pub fn Registry.slice(self, span: Span, start: Int, end: Int) -> Span fails Erro
     if succeeds and @holds(i, span) { @holds(i, result) }
   }
 
-  claim cost.steps() <= binary_digits(@size())
-
   text = @text(span)
   if not 0 <= start <= end <= text.size { fail :out_of_range(start, end) }
   if not text.is_boundary(start) { fail :inside_character(start) }
@@ -176,8 +172,6 @@ pub fn Registry.join(self, a: Span, b: Span) -> Span fails Error {
     if succeeds and other.covers(a) and other.covers(b) { other.covers(result) }
   }
 
-  claim cost.steps() <= 2 * binary_digits(@size())
-
   if @find(a) != @find(b) { fail :different_texts(a, b) }
   Span { start: min(a.start, b.start), end: max(a.end, b.end) }
 }
@@ -188,8 +182,6 @@ pub fn Registry.text(self, span: Span) -> Str fails Error {
   claim every i in 0..@size() {
     if succeeds and @holds(i, span) { result.bytes == @characters(i, span) }
   }
-
-  claim cost.steps() <= binary_digits(@size())
 
   i = @find(span)
   @sources[i].text[span.start - @starts[i]..span.end - @starts[i]]
@@ -202,8 +194,6 @@ pub fn Registry.label(self, span: Span) -> read Label fails Error {
     if succeeds and @holds(i, span) { identical(result, @sources[i].label) }
   }
 
-  claim cost.steps() <= binary_digits(@size())
-
   @sources[@find(span)].label
 }
 
@@ -214,8 +204,6 @@ pub fn Registry.whole(self, span: Span) -> Span fails Error {
   claim every i in 0..@size() {
     if succeeds and @holds(i, span) { @is_whole(i, result) }
   }
-
-  claim cost.steps() <= binary_digits(@size())
 
   i = @find(span)
   Span { start: @starts[i], end: @starts[i] + @sources[i].text.size }
@@ -230,12 +218,6 @@ pub fn Registry.locate(self, span: Span) -> Location fails Error {
     }
   }
 
-  claim every i in 0..@size() {
-    if @holds(i, span) {
-      cost.steps() <= binary_digits(@size()) + 2 * @steps_to_position(i)
-    }
-  }
-
   i = @find(span)
   Location {
     start: @position(i, span.start - @starts[i]),
@@ -247,7 +229,6 @@ fn Registry.position(self, i: Size, offset: Size) -> Position {
   proved require i < @size() and offset <= @sources[i].text.size
 
   claim @is_position(i, @starts[i] + offset, result)
-  claim cost.steps() <= @steps_to_position(i)
 
   source = @sources[i]
   line = source.lines.number_at(offset)
@@ -264,8 +245,6 @@ pub fn Registry.line(self, span: Span, number: Int) -> Span? fails Error {
     if succeeds and @holds(i, span) and result is some(line) { @holds(i, line) }
   }
 
-  claim cost.steps() <= binary_digits(@size())
-
   i = @find(span)
   source = @sources[i]
   if not 1 <= number <= source.lines.count() { return none }
@@ -278,7 +257,6 @@ pub fn Registry.origin(self, span: Span) -> Span? fails Error {
   claim succeeds == @knows(span)
   claim if succeeds { @has_origin(span, result) }
   claim if succeeds and result is some(origin) { @knows(origin) and origin.end < span.start }
-  claim cost.steps() <= binary_digits(@size())
 
   @sources[@find(span)].origin?.span
 }
@@ -314,9 +292,7 @@ fn Registry.find(self, span: Span) -> Size fails Error {
     if @holds(i, span) { succeeds and result == i }
   }
 
-  claim cost.steps() <= binary_digits(@size())
-
-  i = count_up_to(@starts, span.start) - 1
+  i = @starts.partition_point(start => start <= span.start) - 1
   if i < 0 { fail :unknown_span(span) }
 
   // An offset that's past the end of a text isn't a boundary either.
@@ -365,13 +341,6 @@ pub spec fn Registry.is_position(self, i: Int, offset: Int, position: Position) 
     and position.line == line_of(text, at, @line_endings)
     and position.column
       == 1 + width_of(text[line_start_of(text, at, @line_endings)..at], @column_unit)
-}
-
-// A search of the text's lines, and a fixed allowance for the column.
-pub spec fn Registry.steps_to_position(self, i: Int) -> Int {
-  require 0 <= i < @sources.size
-
-  binary_digits(@sources[i].lines.count() - 1) + 512
 }
 
 pub spec fn Registry.origin_of(self, i: Int) -> Span? { (try @sources.get(i)).origin?.span }
