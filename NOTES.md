@@ -11,3 +11,13 @@
 4. Following a span's origins passes through just the spans that I gave as origins, and always ends.
 5. A span's line and column are what I'd get by counting from the top of its text.
 6. Finding a span's text and line takes logarithmic time.
+
+## Other rules
+- A text is kept exactly as it was given. A byte order mark stays, and takes a column like any other character. So does each combining mark.
+- A line's ending belongs to the line that it ends. The place between a CR and its LF is one column past the CR.
+- A text has one more line than it has endings. So an empty text has one line, and the end of a text that finishes with an ending is at column 1 of an empty last line.
+- Form feed, vertical tab, U+0085, U+2028 and U+2029 never end a line.
+- Each `add` makes a new text, even if its characters and label equal an earlier one's. Texts can't be changed or removed.
+- An empty span counts in a join, so the result reaches as far as its position.
+- Spans sort by the order in which their texts were added, then by start, and then by end.
+- A copy of a registry accepts every span that was issued before it was made. For later spans, the two are different registries.
