@@ -58,13 +58,13 @@ A span takes 16 bytes, and memory is the only limit on the texts. `add` takes ti
 - Two spans of one text can always be joined. The result is the smallest span that covers both, in either order. Spans of different texts are refused.
 - `origins` follows exactly the origins that were given to `add`, and always ends.
 - `locate` gives the line and column that counting from the top of the text would.
+- `line` returns the line with that number, from its start up to its ending, and returns none only if the text has no such line.
 - No call panics, except that `add` would if the texts totaled 2^56 bytes.
 
 The proofs are checked for labels of Int. The package never looks inside a label.
 
 ## What's only tested
 - That finding a span's text and line takes logarithmic time. Both use std's binary search, and test/scale.stet runs them at a size where a scan would take many minutes.
-- That `line` returns the line that was asked for, without its ending. It's only proved that a span which it returns is in the right text.
 - That UTF-16 columns agree with a real encoder. The proof counts two units for a four-byte character, and one for any other.
 - Which error a bad `slice` gets. That it's refused is proved.
 

@@ -48,6 +48,9 @@ pub fn Lines.content(self, text: Str, number: Int) -> (Size, Size) {
   proved require @describes(text, :lf_crlf) or @describes(text, :lf_crlf_cr)
 
   claim result.0 <= result.1 and text.is_boundary(result.0) and text.is_boundary(result.1)
+  claim every endings: LineEndings {
+    if @describes(text, endings) { is_line(text, number, result.0, result.1, endings) }
+  }
 
   start = @start(number)
   if number == @count() { return (start, text.size) }
@@ -88,6 +91,23 @@ pub spec fn line_start_of(text: [u8], at: Int, endings: LineEndings) -> Int {
 
   if at <= 0 { return 0 }
   if follows_ending(text, at, endings) { at } else { line_start_of(text, at - 1, endings) }
+}
+
+// The size of the ending that's read at `at`, or 0 if there's none. This looks forward where
+// follows_ending looks back. Neither calls the other, so a slip in either one breaks the proofs.
+pub spec fn ending_size(text: [u8], at: Int, endings: LineEndings) -> Int {
+  if text.get(at) == '\r' and text.get(at + 1) == '\n' { return 2 }
+  Int(text.get(at) == '\n' or (text.get(at) == '\r' and endings == :lf_crlf_cr))
+}
+
+// Whether text[start..end] is the line with this number, without its ending: it begins where that
+// line does, and runs to the first ending from there, or else to the end of the text.
+pub spec fn is_line(text: [u8], number: Int, start: Int, end: Int, endings: LineEndings) -> Bool {
+  0 <= start <= end <= text.size
+    and (start == 0 or follows_ending(text, start, endings))
+    and line_of(text, start, endings) == number
+    and (end == text.size or ending_size(text, end, endings) > 0)
+    and every at in start..end { ending_size(text, at, endings) == 0 }
 }
 
 pub spec fn Lines.describes(self, text: [u8], endings: LineEndings) -> Bool {

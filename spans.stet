@@ -242,7 +242,13 @@ fn Registry.position(self, i: Size, offset: Size) -> Position {
 pub fn Registry.line(self, span: Span, number: Int) -> Span? fails Error {
   claim succeeds == @knows(span)
   claim every i in 0..@size() {
-    if succeeds and @holds(i, span) and result is some(line) { @holds(i, line) }
+    if succeeds and @holds(i, span) { (result is not none) == (1 <= number <= @line_count(i)) }
+  }
+
+  claim every i in 0..@size() {
+    if succeeds and @holds(i, span) and result is some(line) {
+      @holds(i, line) and @is_line(i, number, line)
+    }
   }
 
   i = @find(span)
@@ -341,6 +347,21 @@ pub spec fn Registry.is_position(self, i: Int, offset: Int, position: Position) 
     and position.line == line_of(text, at, @line_endings)
     and position.column
       == 1 + width_of(text[line_start_of(text, at, @line_endings)..at], @column_unit)
+}
+
+// Whether `line` is the line with this number in text number i, without its ending.
+pub spec fn Registry.is_line(self, i: Int, number: Int, line: Span) -> Bool {
+  require 0 <= i < @sources.size
+
+  text = @sources[i].text.bytes
+  lines.is_line(text, number, line.start - @starts[i], line.end - @starts[i], @line_endings)
+}
+
+// The number of the last line of text number i, by counting from the top.
+pub spec fn Registry.line_count(self, i: Int) -> Int {
+  require 0 <= i < @sources.size
+
+  line_of(@sources[i].text, @sources[i].text.size, @line_endings)
 }
 
 pub spec fn Registry.origin_of(self, i: Int) -> Span? { (try @sources.get(i)).origin?.span }

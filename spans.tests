@@ -150,6 +150,15 @@ expect all_lines("é\r\nb\n\nc", :lf_crlf_cr) == ["é", "b", "", "c"]
 expect all_lines("a\r\r\n\rb\r", :lf_crlf_cr) == ["a", "", "", "b", ""]
 expect all_lines("a\r\r\n\rb\r", :lf_crlf) == ["a\r", "\rb\r"]
 
+test "equal lines have their own spans, whichever span of the text is asked" {
+  var registry = Registry<Int>.new()
+  _ = registry.add("other\nlines", 1)
+  text = registry.add("a\r\na\n\n", 2)
+  span = each(text, registry.slice(text, 3, 4), registry.slice(text, 6, 6))
+  (number, start, end) = each((1, 0, 1), (2, 3, 4), (3, 5, 5), (4, 6, 6))
+  expect registry.line(span, number) == registry.slice(text, start, end)
+}
+
 test "columns count in the registry's unit, from the start of the line" {
   (unit, expected) = each((ColumnUnit.characters, "2:4"), (:utf16, "2:5"), (:bytes, "2:8"))
   var registry = Registry<Int>.new(column_unit: unit)
