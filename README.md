@@ -59,6 +59,7 @@ A span takes 16 bytes, and memory is the only limit on the texts. `add` takes ti
 - `origins` follows exactly the origins that were given to `add`, and always ends.
 - `locate` gives the line and column that counting from the top of the text would.
 - `line` returns the line with that number, from its start up to its ending, and returns none only if the text has no such line.
+- `line` and `locate` agree. The line whose number `locate` gives always exists, and has the place on it at that column. Only the place between a CR and its LF is past the line's end. Every part of a line is located on that line.
 - No call panics, except that `add` would if the texts totaled 2^56 bytes.
 
 The proofs are checked for labels of Int. The package never looks inside a label.

@@ -80,3 +80,27 @@ proof fn chains_agree(
 pub proof fn join_ignores_order(registry: Registry<Int>, a: Span, b: Span) {
   claim if registry.join(a, b) returns joined { registry.join(b, a) == joined }
 }
+
+// A message quotes the line whose number `locate` gave, and points at the column. That line always
+// exists and has the place on it, and the column is the width of what the line has before it.
+pub proof fn located_line_has_the_place(registry: Registry<Int>, i: Int, span: Span) {
+  require registry.holds(i, span)
+
+  spec location = registry.locate(span)
+
+  claim registry.line(span, location.start.line) is some(line)
+    and registry.is_on_line(i, line, span.start, location.start.column)
+  claim registry.line(span, location.end.line) is some(line)
+    and registry.is_on_line(i, line, span.end, location.end.column)
+}
+
+// The other way around, all of a line is located on it, and it starts at column 1.
+pub proof fn line_is_located_on_itself(registry: Registry<Int>, span: Span, n: Int, part: Span) {
+  require registry.knows(span), registry.knows(part)
+
+  claim if registry.line(span, n) is some(line) and line.covers(part) {
+    registry.locate(part).start.line == n
+      and registry.locate(part).end.line == n
+      and registry.locate(line).start.column == 1
+  }
+}

@@ -357,6 +357,20 @@ pub spec fn Registry.is_line(self, i: Int, number: Int, line: Span) -> Bool {
   lines.is_line(text, number, line.start - @starts[i], line.end - @starts[i], @line_endings)
 }
 
+// Whether an offset is at this column of a line in text number i. The only place that can be past
+// the line's end is the one between its CR and LF.
+internal spec fn Registry.is_on_line(self, i: Int, line: Span, offset: Int, column: Int) -> Bool {
+  require 0 <= i < @sources.size
+
+  text = @sources[i].text.bytes
+  at = offset - @starts[i]
+  splits_crlf = text.get(at - 1) == '\r' and text.get(at) == '\n'
+  @holds(i, line)
+    and line.start <= offset
+    and (if splits_crlf { offset == line.end + 1 } else { offset <= line.end })
+    and column == 1 + width_of(text[line.start - @starts[i]..at], @column_unit)
+}
+
 // The number of the last line of text number i, by counting from the top.
 pub spec fn Registry.line_count(self, i: Int) -> Int {
   require 0 <= i < @sources.size

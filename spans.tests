@@ -159,6 +159,16 @@ test "equal lines have their own spans, whichever span of the text is asked" {
   expect registry.line(span, number) == registry.slice(text, start, end)
 }
 
+test "the line that a place is located on can be quoted" {
+  var registry = Registry<Int>.new()
+  text = registry.add("é\r\nb\rc\n", 1)
+
+  // Offset 3 is between the CR and its LF.
+  (offset, quoted) = each((0, "é"), (2, "é"), (3, "é"), (4, "b"), (5, "b"), (6, "c"), (8, ""))
+  place = registry.slice(text, offset, offset)
+  expect registry.text(try registry.line(place, registry.locate(place).start.line)) == quoted
+}
+
 test "columns count in the registry's unit, from the start of the line" {
   (unit, expected) = each((ColumnUnit.characters, "2:4"), (:utf16, "2:5"), (:bytes, "2:8"))
   var registry = Registry<Int>.new(column_unit: unit)
