@@ -19,5 +19,6 @@
 - Form feed, vertical tab, U+0085, U+2028 and U+2029 never end a line.
 - Each `add` makes a new text, even if its characters and label equal an earlier one's. Texts can't be changed or removed.
 - An empty span counts in a join, so the result reaches as far as its position.
+- A call that's wrong in several ways gets the first error that applies: an unknown span (in a join, the first of the two), a range that's backward or outside the span, a start inside a character, and then an end inside one.
 - Spans sort by the order in which their texts were added, then by start, and then by end.
 - A copy of a registry accepts every span that was issued before it was made. For later spans, the two are different registries.

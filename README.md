@@ -60,6 +60,7 @@ A span takes 16 bytes, and memory is the only limit on the texts. `add` takes ti
 - `locate` gives the line and column that counting from the top of the text would.
 - `line` returns the line with that number, from its start up to its ending, and returns none only if the text has no such line.
 - `line` and `locate` agree. The line whose number `locate` gives always exists, and has the place on it at that column. Only the place between a CR and its LF is past the line's end. Every part of a line is located on that line.
+- Which error each refused call gets, and the spans or offsets that it names. A refused `add` changes nothing.
 - No call panics, except that `add` would if the texts totaled 2^56 bytes.
 
 The proofs are checked for labels of Int. The package never looks inside a label.
@@ -67,6 +68,5 @@ The proofs are checked for labels of Int. The package never looks inside a label
 ## What's only tested
 - That finding a span's text and line takes logarithmic time. Both use std's binary search, and test/scale.stet runs them at a size where a scan would take many minutes.
 - That UTF-16 columns agree with a real encoder. The proof counts two units for a four-byte character, and one for any other.
-- Which error a bad `slice` gets. That it's refused is proved.
 
 tests/model.tests also compares all the calls with a plain model, on generated texts.

@@ -105,6 +105,7 @@ pub fn Registry.add(edit self, take text: Text, take label: Label, origin: Span?
   spec added = old @size()
 
   claim fails == (origin is some(span) and not (old self).knows(span))
+  claim if fails and origin is some(span) { fails :unknown_span(span) }
   claim if fails { identical(self, old self) }
   claim @extends(old self)
   claim if succeeds { @size() == added + 1 and @is_whole(added, result) }
@@ -133,13 +134,26 @@ pub fn Registry.add(edit self, take text: Text, take label: Label, origin: Span?
 // Returns a part of a span. `start` and `end` count bytes from the span's own start, so for the
 // span that `add` returned they're offsets in the text.
 pub fn Registry.slice(self, span: Span, start: Int, end: Int) -> Span fails Error {
-  claim if not @knows(span) { fails :unknown_span(_) }
+  claim if not @knows(span) { fails :unknown_span(span) }
   claim every i in 0..@size() {
     if @holds(i, span) {
       succeeds
         == (start <= end
           and @characters(i, span).is_boundary(start)
           and @characters(i, span).is_boundary(end))
+    }
+  }
+
+  // A bad range is reported before a cut character, and the start before the end.
+  claim every i in 0..@size() {
+    if fails and @holds(i, span) {
+      if start < 0 or end < start or span.start + end > span.end {
+        fails :out_of_range(start, end)
+      } else if @characters(i, span).is_boundary(start) {
+        fails :inside_character(end)
+      } else {
+        fails :inside_character(start)
+      }
     }
   }
 
@@ -162,7 +176,9 @@ pub fn Registry.slice(self, span: Span, start: Int, end: Int) -> Span fails Erro
 // them.
 pub fn Registry.join(self, a: Span, b: Span) -> Span fails Error {
   claim succeeds == any i in 0..@size() { @holds(i, a) and @holds(i, b) }
-  claim if fails and @knows(a) and @knows(b) { fails :different_texts(_, _) }
+  claim if not @knows(a) { fails :unknown_span(a) }
+  claim if @knows(a) and not @knows(b) { fails :unknown_span(b) }
+  claim if fails and @knows(a) and @knows(b) { fails :different_texts(a, b) }
   claim every i in 0..@size() {
     if succeeds and @holds(i, a) { @holds(i, result) }
   }
@@ -178,7 +194,7 @@ pub fn Registry.join(self, a: Span, b: Span) -> Span fails Error {
 
 // Returns the span's original characters, without copying them.
 pub fn Registry.text(self, span: Span) -> Str fails Error {
-  claim succeeds == @knows(span)
+  claim if @knows(span) { succeeds } else { fails :unknown_span(span) }
   claim every i in 0..@size() {
     if succeeds and @holds(i, span) { result.bytes == @characters(i, span) }
   }
@@ -189,7 +205,7 @@ pub fn Registry.text(self, span: Span) -> Str fails Error {
 
 // Returns the label of the span's text, without copying it.
 pub fn Registry.label(self, span: Span) -> read Label fails Error {
-  claim succeeds == @knows(span)
+  claim if @knows(span) { succeeds } else { fails :unknown_span(span) }
   claim every i in 0..@size() {
     if succeeds and @holds(i, span) { identical(result, @sources[i].label) }
   }
@@ -200,7 +216,7 @@ pub fn Registry.label(self, span: Span) -> read Label fails Error {
 // Returns the span of the whole text that a span is in, which is the one that `add` returned. So it
 // identifies the text, even if other texts have the same label and characters.
 pub fn Registry.whole(self, span: Span) -> Span fails Error {
-  claim succeeds == @knows(span)
+  claim if @knows(span) { succeeds } else { fails :unknown_span(span) }
   claim every i in 0..@size() {
     if succeeds and @holds(i, span) { @is_whole(i, result) }
   }
@@ -211,7 +227,7 @@ pub fn Registry.whole(self, span: Span) -> Span fails Error {
 
 // Returns where a span starts and ends in its text.
 pub fn Registry.locate(self, span: Span) -> Location fails Error {
-  claim succeeds == @knows(span)
+  claim if @knows(span) { succeeds } else { fails :unknown_span(span) }
   claim every i in 0..@size() {
     if succeeds and @holds(i, span) {
       @is_position(i, span.start, result.start) and @is_position(i, span.end, result.end)
@@ -240,7 +256,7 @@ fn Registry.position(self, i: Size, offset: Size) -> Position {
 // Returns a line of the span's text, without its ending, or none if there's no such line. A text
 // has one more line than it has endings, so its last line may be empty.
 pub fn Registry.line(self, span: Span, number: Int) -> Span? fails Error {
-  claim succeeds == @knows(span)
+  claim if @knows(span) { succeeds } else { fails :unknown_span(span) }
   claim every i in 0..@size() {
     if succeeds and @holds(i, span) { (result is not none) == (1 <= number <= @line_count(i)) }
   }
@@ -260,7 +276,7 @@ pub fn Registry.line(self, span: Span, number: Int) -> Span? fails Error {
 
 // Returns the span that included or expanded a span's text, or none if it was added without one.
 pub fn Registry.origin(self, span: Span) -> Span? fails Error {
-  claim succeeds == @knows(span)
+  claim if @knows(span) { succeeds } else { fails :unknown_span(span) }
   claim if succeeds { @has_origin(span, result) }
   claim if succeeds and result is some(origin) { @knows(origin) and origin.end < span.start }
 
@@ -271,7 +287,7 @@ pub fn Registry.origin(self, span: Span) -> Span? fails Error {
 // itself isn't in the list.
 pub fn Registry.origins(self, span: Span) -> List<Span> fails Error {
   claim terminates
-  claim succeeds == @knows(span)
+  claim if @knows(span) { succeeds } else { fails :unknown_span(span) }
   claim if succeeds { @is_chain(span, result) and result.size < @size() }
 
   var chain = List<Span>(), i = @find(span)
@@ -291,8 +307,7 @@ pub fn Registry.origins(self, span: Span) -> List<Span> fails Error {
 
 // Returns the number of the one text that holds the span.
 fn Registry.find(self, span: Span) -> Size fails Error {
-  claim succeeds == @knows(span)
-  claim if fails { fails :unknown_span(_) }
+  claim if @knows(span) { succeeds } else { fails :unknown_span(span) }
   claim if succeeds { result < @size() and @holds(result, span) }
   claim every i in 0..@size() {
     if @holds(i, span) { succeeds and result == i }

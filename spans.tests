@@ -29,6 +29,11 @@ test "a slice has to be whole characters within its span" {
   expect registry.slice(word, Int.min_value(), Int.max_value()) fails :out_of_range(_, _)
   expect registry.slice(word, 1, 2) fails :inside_character(1)
   expect registry.slice(word, 0, 4) fails :inside_character(4)
+
+  // These are wrong in two ways.
+  expect registry.slice(word, 1, 6) fails :out_of_range(1, 6)
+  expect registry.slice(word, 4, 1) fails :out_of_range(4, 1)
+  expect registry.slice(word, 1, 4) fails :inside_character(1)
 }
 
 test "a span that this registry can't have issued is refused" {
