@@ -68,5 +68,6 @@ The proofs are checked for labels of Int. The package never looks inside a label
 ## What's only tested
 - That finding a span's text and line takes logarithmic time. Both use std's binary search, and test/scale.stet runs them at a size where a scan would take many minutes.
 - That UTF-16 columns agree with a real encoder. The proof counts two units for a four-byte character, and one for any other.
+- The wording of each error's message, and that a position prints as `line:column`.
 
 tests/model.tests also compares all the calls with a plain model, on generated texts.

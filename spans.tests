@@ -103,6 +103,26 @@ test "spans of different texts can't be joined, even if the texts and labels are
   expect registry.join(start, end) fails :different_texts(start, end)
 }
 
+fn message_of(call: fn() -> Span fails Error) -> Text {
+  span = call() catch error { return "{error}" }
+  "accepted, as {span.start}..{span.end}"
+}
+
+test "each error's message says what was wrong" {
+  var other = Registry<Int>.new(), registry = Registry<Int>.new()
+  foreign = other.slice(other.add("x".repeat(30), 0), 20, 25)
+  first = registry.add("ab", 1)
+
+  // The word isn't at offset 0, so the messages show that they count from the span's own start.
+  word = registry.slice(registry.add("an été", 2), 3, 8)
+  expect message_of(() => registry.whole(foreign)) == "the span 20..25 isn't from this registry"
+  expect message_of(() => registry.slice(word, -1, 2))
+    == "-1..2 isn't a range of bytes within the span"
+  expect message_of(() => registry.slice(word, 0, 4)) == "byte 4 of the span is inside a character"
+  expect message_of(() => registry.join(first, word))
+    == "spans from different texts can't be joined"
+}
+
 test "origins lead outward, and pass over unrelated texts" {
   var registry = Registry<Text>.new()
   main = registry.add("include lib", "main")
