@@ -54,7 +54,7 @@ A span takes 16 bytes, and memory is the only limit on the texts. `add` takes ti
 
 ## What's proved
 - Every span that a registry issues is in exactly one of its texts, even an empty span at a text's end. Any stretch of whole characters can be given a span, which reads back those characters and that text's label.
-- Later additions never change a span's characters, label, whole text, location, lines or origins.
+- Later additions never change a span's characters, label, whole text, location, lines or origins, or what slicing or joining it gives. No call changes or removes a text.
 - Two spans of one text can always be joined. The result is the smallest span that covers both, in either order. Spans of different texts are refused.
 - `origins` follows exactly the origins that were given to `add`, and always ends.
 - `locate` gives the line and column that counting from the top of the text would.

@@ -29,6 +29,7 @@ pub fn reads_back(
   span = registry.slice(whole, start, end)
   add_all(edit registry, later)
   registry.text(span) == text[start..end]
+    and span.size() == end - start
     and registry.label(span) == label
     and registry.whole(span) == whole
     and registry.locate(span).start.offset == start
@@ -49,6 +50,32 @@ pub proof fn answers_never_change(before: Registry<Int>, after: Registry<Int>, s
   claim after.locate(span) == before.locate(span)
   claim after.line(span, n) == before.line(span, n)
   claim after.origin(span) == before.origin(span)
+}
+
+pub proof fn slices_never_change(
+  before: Registry<Int>,
+  after: Registry<Int>,
+  span: Span,
+  start: Int,
+  end: Int,
+) {
+  require after.extends(before), before.knows(span)
+
+  claim if before.slice(span, start, end) returns part {
+    after.slice(span, start, end) == part
+  } else {
+    after.slice(span, start, end) fails _
+  }
+}
+
+pub proof fn joins_never_change(before: Registry<Int>, after: Registry<Int>, a: Span, b: Span) {
+  require after.extends(before), before.knows(a), before.knows(b)
+
+  claim if before.join(a, b) returns joined {
+    after.join(a, b) == joined
+  } else {
+    after.join(a, b) fails :different_texts(a, b)
+  }
 }
 
 pub proof fn origins_never_change(before: Registry<Int>, after: Registry<Int>, span: Span) {

@@ -85,6 +85,9 @@ pub type Registry<Label> {
     if source.origin is some(origin) { origin.source < i and @holds(origin.source, origin.span) }
   }
 
+  // No method changes or removes a text. That includes any method that's written later.
+  claim every pub method { @extends(old self) }
+
 pub fn Registry.new(
   column_unit: ColumnUnit = :characters,
   line_endings: LineEndings = :lf_crlf_cr,
