@@ -72,6 +72,7 @@ pub type Registry<Label> {
   line_endings: LineEndings,
 }
   claim @starts.size == @sources.size
+  claim @next_start == @sources.sum(source => source.text.size + 1)
   claim every i in 0..@starts.size { @starts[i] + @sources[i].text.size < @next_start }
   claim every j in 0..@starts.size {
     every i in 0..j { @starts[i] + @sources[i].text.size < @starts[j] }
@@ -107,6 +108,8 @@ pub fn Registry.add(edit self, take text: Text, take label: Label, origin: Span?
     fails Error {
   spec added = old @size()
 
+  claim never panics except [out_of_offsets]
+  claim before out_of_offsets() { old @next_start + old text.size + 1 >= 1 << 56 }
   claim fails == (origin is some(span) and not (old self).knows(span))
   claim if fails and origin is some(span) { fails :unknown_span(span) }
   claim if fails { identical(self, old self) }
@@ -120,7 +123,7 @@ pub fn Registry.add(edit self, take text: Text, take label: Label, origin: Span?
 
   checked_origin = origin.map(span => Origin { span, source: @find(span) })
   start = @next_start
-  @next_start = Size.of(start + text.size + 1) else panic("every text is held in memory")
+  @next_start = Size.of(start + text.size + 1) else out_of_offsets()
   whole = Span { start, end: start + text.size }
   @starts.push(start)
   @sources.push(Source {
@@ -134,9 +137,13 @@ pub fn Registry.add(edit self, take text: Text, take label: Label, origin: Span?
   whole
 }
 
+fn out_of_offsets() -> never { panic("every text is held in memory") }
+
 // Returns a part of a span. `start` and `end` count bytes from the span's own start, so for the
 // span that `add` returned they're offsets in the text.
 pub fn Registry.slice(self, span: Span, start: Int, end: Int) -> Span fails Error {
+  claim never panics
+  claim never allocates
   claim if not @knows(span) { fails :unknown_span(span) }
   claim every i in 0..@size() {
     if @holds(i, span) {
@@ -178,6 +185,8 @@ pub fn Registry.slice(self, span: Span, start: Int, end: Int) -> Span fails Erro
 // Returns the smallest span that covers two spans of one text, including whatever lies between
 // them.
 pub fn Registry.join(self, a: Span, b: Span) -> Span fails Error {
+  claim never panics
+  claim never allocates
   claim succeeds == any i in 0..@size() { @holds(i, a) and @holds(i, b) }
   claim if not @knows(a) { fails :unknown_span(a) }
   claim if @knows(a) and not @knows(b) { fails :unknown_span(b) }
@@ -197,6 +206,8 @@ pub fn Registry.join(self, a: Span, b: Span) -> Span fails Error {
 
 // Returns the span's original characters, without copying them.
 pub fn Registry.text(self, span: Span) -> Str fails Error {
+  claim never panics
+  claim never allocates
   claim if @knows(span) { succeeds } else { fails :unknown_span(span) }
   claim every i in 0..@size() {
     if succeeds and @holds(i, span) { result.bytes == @characters(i, span) }
@@ -208,6 +219,8 @@ pub fn Registry.text(self, span: Span) -> Str fails Error {
 
 // Returns the label of the span's text, without copying it.
 pub fn Registry.label(self, span: Span) -> read Label fails Error {
+  claim never panics
+  claim never allocates
   claim if @knows(span) { succeeds } else { fails :unknown_span(span) }
   claim every i in 0..@size() {
     if succeeds and @holds(i, span) { identical(result, @sources[i].label) }
@@ -219,6 +232,8 @@ pub fn Registry.label(self, span: Span) -> read Label fails Error {
 // Returns the span of the whole text that a span is in, which is the one that `add` returned. So it
 // identifies the text, even if other texts have the same label and characters.
 pub fn Registry.whole(self, span: Span) -> Span fails Error {
+  claim never panics
+  claim never allocates
   claim if @knows(span) { succeeds } else { fails :unknown_span(span) }
   claim every i in 0..@size() {
     if succeeds and @holds(i, span) { @is_whole(i, result) }
@@ -230,6 +245,8 @@ pub fn Registry.whole(self, span: Span) -> Span fails Error {
 
 // Returns where a span starts and ends in its text.
 pub fn Registry.locate(self, span: Span) -> Location fails Error {
+  claim never panics
+  claim never allocates
   claim if @knows(span) { succeeds } else { fails :unknown_span(span) }
   claim every i in 0..@size() {
     if succeeds and @holds(i, span) {
@@ -259,6 +276,8 @@ fn Registry.position(self, i: Size, offset: Size) -> Position {
 // Returns a line of the span's text, without its ending, or none if there's no such line. A text
 // has one more line than it has endings, so its last line may be empty.
 pub fn Registry.line(self, span: Span, number: Int) -> Span? fails Error {
+  claim never panics
+  claim never allocates
   claim if @knows(span) { succeeds } else { fails :unknown_span(span) }
   claim every i in 0..@size() {
     if succeeds and @holds(i, span) { (result is not none) == (1 <= number <= @line_count(i)) }
@@ -279,6 +298,8 @@ pub fn Registry.line(self, span: Span, number: Int) -> Span? fails Error {
 
 // Returns the span that included or expanded a span's text, or none if it was added without one.
 pub fn Registry.origin(self, span: Span) -> Span? fails Error {
+  claim never panics
+  claim never allocates
   claim if @knows(span) { succeeds } else { fails :unknown_span(span) }
   claim if succeeds { @has_origin(span, result) }
   claim if succeeds and result is some(origin) { @knows(origin) and origin.end < span.start }
@@ -289,6 +310,7 @@ pub fn Registry.origin(self, span: Span) -> Span? fails Error {
 // Returns a span's origin, that one's origin and so on, ending in a text that has none. The span
 // itself isn't in the list.
 pub fn Registry.origins(self, span: Span) -> List<Span> fails Error {
+  claim never panics
   claim terminates
   claim if @knows(span) { succeeds } else { fails :unknown_span(span) }
   claim if succeeds { @is_chain(span, result) and result.size < @size() }
