@@ -1,8 +1,12 @@
-// Checks and times a million texts, a million lines, and a million characters on one line. If any
-// lookup scanned the texts, the lines or a whole line, this would take many minutes.
+// Checks and times a million texts, a million lines, and a million characters on one line.
 import spans { Registry, Span }
+import tasks
 
 const count = 1_000_000
+
+// All of this takes a second or two. A call that scanned the texts, the lines or a whole line would
+// take many minutes. It's CPU time, so a busy machine doesn't use it up.
+const time_limit = 40s
 
 data WrongAnswer { number: Int }
 
@@ -50,7 +54,9 @@ fn timed<E>(name: Str, work: fn() fails E) fails E {
 }
 
 fn main() {
-  many_texts()
-  one_text("a million lines", "total = total + price * quantity // tax\n", n => (n + 1, 1))
-  one_text("one long line", "aé€😀", n => (1, 4 * n + 1))
+  tasks.isolated(limits: tasks.Limits { cpu: :total(time_limit) }, () => {
+    many_texts()
+    one_text("a million lines", "total = total + price * quantity // tax\n", n => (n + 1, 1))
+    one_text("one long line", "aé€😀", n => (1, 4 * n + 1))
+  })
 }
