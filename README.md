@@ -67,7 +67,8 @@ A span takes 16 bytes, and memory is the only limit on the texts. `add` takes ti
 The proofs are checked for labels of Int. The package never looks inside a label.
 
 ## What's only tested
-- That finding a span's text and line takes logarithmic time. Both use std's binary search, and test/scale.stet runs them at a size where a scan would take many minutes.
+- That lookups take logarithmic time. test/growth.stet times each one, and fails if it's over 12 times as slow among a million texts, lines or repeats on one line as among a thousand. That catches a scan, or even a square root, but can't tell a logarithm from something close to it.
+- That `add` takes time in proportion to its text, and `origins` to its chain. test/scale.stet runs them at a million, and fails after 40 seconds of CPU time, so it only catches something like quadratic growth.
 - That UTF-16 columns agree with a real encoder. The proof counts two units for a four-byte character, and one for any other.
 - The wording of each error's message, and that a position prints as `line:column`.
 

@@ -1,0 +1,147 @@
+// Checks that every lookup takes logarithmic time, by timing it on a small registry and on large
+// ones. Only the ratio is judged, so the machine's speed doesn't matter.
+import spans { ColumnUnit, Registry, Span }
+import tasks
+
+const small_size = 1000
+
+// A scan fails quickly at the first of these, and the second shows slower growth.
+const large_sizes = [30_000, 1_000_000]
+
+// From a thousand to a million, a logarithm grows 2 times, a square root 32, and a scan 1000. A
+// real binary search measures 2 to 4, since the processor handles a short one better.
+const max_slowdown = 12
+
+// A sample has few enough places to stay in the processor's cache. Otherwise a large registry would
+// be several times slower for that reason alone.
+const place_count = 32
+const calls_per_round = 200 * place_count
+const rounds = 15
+
+// This is CPU time, and is only reached if a lookup or `add` is far too slow.
+const time_limit = 40s
+
+// What a registry has many of. The texts are made by repeating `piece`.
+table Shape     | piece: Str  | unit: ColumnUnit {
+  texts         | "x + y"     | :characters
+  lines         | "é = 1\r\n" | :characters
+  columns       | "aé€😀"     | :characters
+  columns_utf16 | "aé€😀"     | :utf16
+}
+
+type Lookup =
+  | slice
+  | join
+  | refused_join
+  | text
+  | label
+  | whole
+  | locate
+  | locate_whole
+  | line
+  | missing_line
+  | origin
+  | origins
+  | unknown_span
+
+// One copy of the piece, and what the registry should say about it.
+data Place { span: Span, whole: Span, label: Int, offset: Int, line: Int, origin: Span }
+
+// Every origin leads to `root`, which is a text of its own. `foreign` is beyond the last text.
+type Sample { registry: Registry<Int>, places: List<Place>, root: Span, foreign: Span }
+
+data WrongAnswer { lookup: Lookup, label: Int, offset: Int }
+data GrowsTooFast { lookup: Lookup, shape: Shape, size: Int, slowdown: F64 }
+
+fn Sample.new(shape: Shape, size: Size) -> Sample {
+  (text_count, copies) = if shape == :texts { (size, 1) } else { (1, size) }
+  var registry = Registry<Int>.new(shape.unit), texts = List<(Span, Span)>()
+  root = registry.add("", -1)
+  var previous = root
+  for label in 0..text_count {
+    // `origins` takes a step for each link, so the chains are kept short.
+    origin = if label % 2 == 0 { root } else { previous }
+    previous = registry.add(shape.piece.repeat(copies), label, origin)
+    texts.push((previous, origin))
+  }
+
+  // The places run from the first piece to the last, so a scan from either end is slow.
+  places = List.filled_by(place_count, i => {
+    piece = i * (size - 1) / (place_count - 1)
+    label = piece / copies
+    (whole, origin) = texts[label]
+    offset = piece % copies * shape.piece.size
+    span = registry.slice(whole, offset, offset + shape.piece.size)
+    Place { span, whole, label, offset, line: if shape == :lines { piece + 1 } else { 1 }, origin }
+  })
+
+  var other = Registry<Int>.new()
+  end = previous.end + 1
+  Sample { registry, places, root, foreign: other.slice(other.add("x".repeat(end), 0), end, end) }
+}
+
+// Makes one lookup. Checking its answer also stops the compiler from leaving the call out.
+fn Sample.is_right(self, lookup: Lookup, place: Place) -> Bool {
+  Place { span, whole, label, offset, line, origin } = place
+  match lookup {
+    :slice => @registry.slice(whole, offset, offset + span.size()) == span
+    :join => @registry.join(span, whole) == whole
+    :refused_join => is_refused(() => @registry.join(span, @root))
+    :text => @registry.text(whole).size == whole.size()
+    :label => @registry.label(span) == label
+    :whole => @registry.whole(span) == whole
+    :locate => @registry.locate(span).start.line == line
+    :locate_whole => @registry.locate(whole).end.offset == whole.size()
+    :line => @registry.line(span, line)?.start == if line == 1 { whole.start } else { span.start }
+    :missing_line => @registry.line(span, whole.size() + 2) is none
+    :origin => @registry.origin(span) == origin
+    :origins => @registry.origins(span).last() == @root
+    :unknown_span => is_refused(() => @registry.whole(@foreign))
+  }
+}
+
+fn is_refused(call: fn() -> Span fails spans.Error) -> Bool {
+  _ = call() catch _ { return true }
+  false
+}
+
+fn Sample.time_round(self, lookup: Lookup) -> Duration {
+  start = Clock.monotonic()
+  for n in 0..calls_per_round {
+    place = @places[n % place_count]
+    if not @is_right(lookup, place) {
+      fail WrongAnswer { lookup, label: place.label, offset: place.offset }
+    }
+  }
+
+  Clock.monotonic() - start
+}
+
+// The two take turns, and each one's best round counts, so a busy moment changes nothing.
+fn slowdown_of(lookup: Lookup, small: Sample, large: Sample) -> F64 {
+  var small_time: Duration = forever, large_time: Duration = forever
+  for _ in 0..rounds {
+    small_time = min(small_time, small.time_round(lookup))
+    large_time = min(large_time, large.time_round(lookup))
+  }
+
+  large_time.float_seconds() / small_time.float_seconds()
+}
+
+fn check_growth(shape: Shape, size: Size) {
+  small = Sample.new(shape, small_size)
+  large = Sample.new(shape, size)
+  for lookup in Lookup.all {
+    slowdown = slowdown_of(lookup, small, large)
+    Console.print("{lookup} among {size} {shape}: {slowdown.to_fixed(1)} times as long")
+    if slowdown > F64(max_slowdown) { fail GrowsTooFast { lookup, shape, size, slowdown } }
+  }
+}
+
+fn main() {
+  tasks.isolated(limits: tasks.Limits { cpu: :total(time_limit) }, () => {
+    for size in large_sizes {
+      for shape in Shape.all { check_growth(shape, size) }
+    }
+  })
+}
