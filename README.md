@@ -58,6 +58,7 @@ A span takes 16 bytes, and memory is the only limit on the texts. `add` takes ti
 - Two spans of one text can always be joined. The result is the smallest span that covers both, in either order. Spans of different texts are refused.
 - `origins` follows exactly the origins that were given to `add`, and always ends.
 - `locate` gives the line and column that counting from the top of the text would.
+- A column is one more than std's count of what its line has before it, in code points, UTF-16 units or bytes.
 - `line` returns the line with that number, from its start up to its ending, and returns none only if the text has no such line.
 - `line` and `locate` agree. The line whose number `locate` gives always exists, and has the place on it at that column. Only the place between a CR and its LF is past the line's end. Every part of a line is located on that line.
 - Which error each refused call gets, and the spans or offsets that it names. A refused `add` changes nothing.
@@ -69,7 +70,6 @@ The proofs are checked for labels of Int. The package never looks inside a label
 ## What's only tested
 - That lookups take logarithmic time. test/growth.stet times each one, and fails if it's over 12 times as slow among a million texts, lines or repeats on one line as among a thousand. That catches a scan, or even a square root, but can't tell a logarithm from something close to it.
 - That `add` takes time in proportion to its text, and `origins` to its chain. test/scale.stet runs them at a million, and fails after 40 seconds of CPU time, so it only catches something like quadratic growth.
-- That UTF-16 columns agree with a real encoder. The proof counts two units for a four-byte character, and one for any other.
 - The wording of each error's message, and that a position prints as `line:column`.
 
 tests/model.tests also compares all the calls with a plain model, on generated texts.

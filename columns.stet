@@ -117,3 +117,24 @@ proof fn units_agree_on_ascii(text: [u8]) {
 
   if text.size > 0 { units_agree_on_ascii(text[..text.size - 1]) }
 }
+
+// width_of counts UTF-16 by a shortcut. This shows that std's encoder gives that many units.
+pub proof fn utf16_width_is_the_encoders(text: [u8]) {
+  require is_utf8(text)
+  decreases text.size
+
+  claim width_of(text, :utf16) == utf16_of_utf8(text).size
+
+  prove text.size > 0 or utf16_of_utf8(text).size == 0 by { unfold utf16_of_utf8(text) 1 }
+
+  if text.size > 0 {
+    utf8_rest(text)
+    size = utf8_width(text[0])
+    utf16_width_is_the_encoders(text[size..])
+    widths_add(text, size, text.size, :utf16)
+    prove width_of(text[..size], :utf16) == utf16_of(utf8_point(text, 0)).size by { cases size }
+    prove utf16_of_utf8(text) == utf16_of(utf8_point(text, 0)) + utf16_of_utf8(text[size..]) by {
+      unfold utf16_of_utf8(text) 1
+    }
+  }
+}

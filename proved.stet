@@ -1,4 +1,5 @@
 // Laws about several calls. This file is only here for its proofs, and users can't import it.
+import ./columns
 import ./spans { Registry, Span }
 
 pub data Addition { text: Text, label: Int, origin: Span? }
@@ -130,4 +131,23 @@ pub proof fn line_is_located_on_itself(registry: Registry<Int>, span: Span, n: I
       and registry.locate(part).end.line == n
       and registry.locate(line).start.column == 1
   }
+}
+
+// A column is one more than std's own count of the characters that are before it on its line.
+pub proof fn columns_are_stds_counts(registry: Registry<Int>, i: Int, n: Int, before: Span) {
+  require registry.holds(i, before)
+  require registry.line(before, n) is some(line)
+    and line.start == before.start
+    and line.covers(before)
+
+  claim registry.locate(before).end.column
+    == 1 + match registry.unit() {
+      :characters => registry.text(before).char_count()
+      :utf16 => registry.text(before).utf16_size()
+      :bytes => registry.text(before).size
+    }
+
+  line_is_located_on_itself(registry, before, n, before)
+  located_line_has_the_place(registry, i, before)
+  columns.utf16_width_is_the_encoders(registry.text(before))
 }

@@ -418,6 +418,8 @@ pub spec fn Registry.line_count(self, i: Int) -> Int {
   line_of(@sources[i].text, @sources[i].text.size, @line_endings)
 }
 
+internal spec fn Registry.unit(self) -> ColumnUnit { @column_unit }
+
 pub spec fn Registry.origin_of(self, i: Int) -> Span? { (try @sources.get(i)).origin?.span }
 
 // Whether `origin` is what the span's text was added with.
