@@ -61,6 +61,7 @@ A span takes 16 bytes, and memory is the only limit on the texts. `add` takes ti
 - A column is one more than std's count of what its line has before it, in code points, UTF-16 units or bytes.
 - `line` returns the line with that number, from its start up to its ending, and returns none only if the text has no such line.
 - `line` and `locate` agree. The line whose number `locate` gives always exists, and has the place on it at that column. Only the place between a CR and its LF is past the line's end. Every part of a line is located on that line.
+- Spans sort by the order in which their texts were added, then by start, and then by end.
 - Which error each refused call gets, and the spans or offsets that it names. A refused `add` changes nothing.
 - No call panics, except that `add` would if the texts, with one extra byte for each, totaled 2^56 bytes.
 - No lookup but `origins` allocates memory, so none copies a text or builds an index.

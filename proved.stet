@@ -151,3 +151,15 @@ pub proof fn columns_are_stds_counts(registry: Registry<Int>, i: Int, n: Int, be
   located_line_has_the_place(registry, i, before)
   columns.utf16_width_is_the_encoders(registry.text(before))
 }
+
+pub proof fn spans_sort_by_text_then_start_then_end(
+  registry: Registry<Int>,
+  a: Span,
+  b: Span,
+  text_of_a: Int,
+  text_of_b: Int,
+) {
+  require registry.holds(text_of_a, a), registry.holds(text_of_b, b)
+
+  claim (a < b) == ((text_of_a, a.start, a.end) < (text_of_b, b.start, b.end))
+}

@@ -213,3 +213,26 @@ expect position_in("a\n", 2) == "2:1"
 expect position_in("a\rb", 2) == "2:1"
 expect position_in("a\r\nb", 2) == "1:3"
 expect position_in("\u{feff}a", 3) == "1:2"
+
+// A combining mark takes a column of its own, and a tab takes just one.
+expect position_in("e\u{301}\tx", 4) == "1:4"
+
+test "a text is kept exactly as it was given" {
+  var registry = Registry<Int>.new()
+  text = "\u{feff} e\u{301}\u{0}\u{b}\u{c}\u{85}\u{2028}\u{2029} "
+  span = registry.add("{text}\r\n", 1)
+  expect registry.text(span) == "{text}\r\n" and registry.text(try registry.line(span, 1)) == text
+}
+
+test "a copy accepts the spans from before it was made, and then goes its own way" {
+  var original = Registry<Int>.new()
+  root = original.add("include", 1)
+  early = original.add("early", 2, root)
+  var twin = copy original
+  late = original.add("only in the original", 3)
+  expect twin.text(early) == "early" and twin.origins(early) == [root]
+  expect twin.text(late) fails :unknown_span(late)
+
+  own = twin.add("twin", 4, early)
+  expect twin.label(own) == 4 and original.text(late) == "only in the original"
+}
