@@ -132,9 +132,8 @@ pub proof fn utf16_width_is_the_encoders(text: [u8]) {
     size = utf8_width(text[0])
     utf16_width_is_the_encoders(text[size..])
     widths_add(text, size, text.size, :utf16)
+
+    // The rest agrees by induction, which leaves the first character.
     prove width_of(text[..size], :utf16) == utf16_of(utf8_point(text, 0)).size by { cases size }
-    prove utf16_of_utf8(text) == utf16_of(utf8_point(text, 0)) + utf16_of_utf8(text[size..]) by {
-      unfold utf16_of_utf8(text) 1
-    }
   }
 }

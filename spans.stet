@@ -321,6 +321,8 @@ pub fn Registry.origins(self, span: Span) -> List<Span> fails Error {
     invariant 0 <= i and i + chain.size < @size() and @holds(i, chain.last() else span)
     invariant chain.is_empty() or @has_origin(span, chain[0])
     invariant every link in chain { @knows(link) }
+
+    // Each link is the origin of the one before it.
     invariant every n in 1..chain.size { @has_origin(chain[n - 1], chain[n]) }
 
     chain.push(origin.span)
