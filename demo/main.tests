@@ -15,3 +15,17 @@ test "it explains the cycle, and says where each value was last set" {
     "theme is dark, set at site.conf:3:9",
   ]
 }
+
+test "a bad line is quoted without its ending, and marked by characters and not bytes" {
+  var stdout = FakeStdout.new(), loader = Loader { sources: Registry.new() }
+  with Console = edit stdout { loader.load("bad.conf", "a = 1\r\n café\r\ninclude é.conf") }
+  expect stdout.out.utf8_lossy().split('\n').list() == [
+    "bad.conf:2:2: expected a setting or an include",
+    "  |  café",
+    "  |  ^^^^",
+    "bad.conf:3:9: there's no such file",
+    "  | include é.conf",
+    "  |         ^^^^^^",
+    "",
+  ]
+}
