@@ -63,14 +63,19 @@ A span takes 16 bytes, and memory is the only limit on the texts. `add` takes ti
 - `line` and `locate` agree. The line whose number `locate` gives always exists, and has the place on it at that column. Only the place between a CR and its LF is past the line's end. Every part of a line is located on that line.
 - Spans sort by the order in which their texts were added, then by start, and then by end.
 - Which error each refused call gets, and the spans or offsets that it names. A refused `add` changes nothing.
-- No call panics, except that `add` would if the texts, with one extra byte for each, totaled 2^56 bytes.
-- No lookup but `origins` allocates memory, so none copies a text or builds an index.
+- No lookup panics, whatever span or numbers it's given. `add` would only if the texts, with one extra byte for each, totaled 2^56 bytes.
+- No lookup but `origins` allocates memory, so none of those copies a text or builds an index. The compiler checks this one.
 
-The proofs are checked for labels of Int. The package never looks inside a label.
+Where the proofs stop:
+- They're checked for labels of Int. The package never looks inside a label.
+- They assume std's own claims, and that memory doesn't run out. They say nothing about how long a call takes.
+- They don't tell another registry's span from this one's if it happens to fit a text. That it fits is checked on every call.
 
 ## What's only tested
 - That lookups take logarithmic time. test/growth.stet times each one, and fails if it's over 12 times as slow among a million texts, lines or repeats on one line as among a thousand. That catches a scan, or even a square root, but can't tell a logarithm from something close to it.
 - That `add` takes time in proportion to its text, and `origins` to its chain. test/scale.stet runs them at a million, and fails after 40 seconds of CPU time, so it only catches something like quadratic growth.
+- That the default options are the ones in the table above.
+- The demo.
 - The wording of each error's message, and that a position prints as `line:column`.
 
 tests/model.tests also compares all the calls with a plain model, on generated texts.
