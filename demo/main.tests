@@ -29,3 +29,16 @@ test "a bad line is quoted without its ending, and marked by characters and not 
     "",
   ]
 }
+
+test "the marks are under the bad text after a tab, and under all of a wide character" {
+  var stdout = FakeStdout.new(), loader = Loader { sources: Registry.new() }
+  with Console = edit stdout { loader.load("bad.conf", "\toops\ninclude 設定.conf") }
+  expect stdout.out.utf8_lossy().lines() == [
+    "bad.conf:1:2: expected a setting or an include",
+    "  |     oops",
+    "  |     ^^^^",
+    "bad.conf:2:9: there's no such file",
+    "  | include 設定.conf",
+    "  |         ^^^^^^^^^",
+  ]
+}
