@@ -49,6 +49,8 @@ Both start at 1. To choose how they're counted, write for example `Registry<Text
 | `column_unit` | `:characters`, which are Unicode code points. A tab is one. | `:utf16` as in language servers, or `:bytes` |
 | `line_endings` | `:lf_crlf_cr`, where LF, CR LF and a lone CR each end a line | `:lf_crlf`, where a lone CR doesn't |
 
+A column isn't a cell on the screen, where a tab or a wide character takes several. To underline a span, measure its text with `unicode.display_width`, as the demo does.
+
 ## Speed
 A span takes 16 bytes, and memory is the only limit on the texts. `add` takes time in proportion to the text. The lookups are binary searches, and a column costs no more on a very long line. `origins` also takes a step for each link. In test/scale.stet, a random lookup among a million texts or a million lines takes about half a microsecond.
 

@@ -1,5 +1,6 @@
 // A configuration loader. It shows which included file set each value, and explains a bad line.
 import spans { Registry, Span }
+import unicode
 
 const files: Map<Text, Text> = Map.of_pairs([
   ("app.conf", "name = Café Otter\nport = 80\ninclude site.conf\n"),
@@ -52,14 +53,21 @@ fn Loader.trimmed(self, span: Span) -> Span {
 
 fn Loader.place(self, span: Span) -> Text { "{@sources.label(span)}:{@sources.locate(span).start}" }
 
+fn Loader.quoted(self, span: Span) -> Text { @sources.text(span).replace("\t", "    ") }
+
 // The span has to be within one line.
 fn Loader.report(self, span: Span, message: Str) {
-  location = @sources.locate(span)
-  line = @sources.line(span, location.start.line) else panic("a span's own line exists")
-  marks = "^".repeat(location.end.column - location.start.column)
+  number = @sources.locate(span).start.line
+  line = @sources.line(span, number) else panic("a span's own line exists")
+
+  // A column isn't a cell on the screen, since a tab or a wide character takes several.
+  before = @sources.slice(line, 0, span.start - line.start)
+  indent = " ".repeat(unicode.display_width(@quoted(before)))
+  marks = "^".repeat(unicode.display_width(@quoted(span)))
+
   Console.print("{@place(span)}: {message}")
-  Console.print("  | {@sources.text(line)}")
-  Console.print("  | {marks.pad_start(location.end.column - 1)}")
+  Console.print("  | {@quoted(line)}")
+  Console.print("  | {indent}{marks}")
   for origin in @sources.origins(span) { Console.print("  included from {@place(origin)}") }
 }
 

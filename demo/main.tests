@@ -16,7 +16,7 @@ test "it explains the cycle, and says where each value was last set" {
   ]
 }
 
-test "a bad line is quoted without its ending, and marked by characters and not bytes" {
+test "a bad line is quoted without its ending, and an accented letter gets one mark" {
   var stdout = FakeStdout.new(), loader = Loader { sources: Registry.new() }
   with Console = edit stdout { loader.load("bad.conf", "a = 1\r\n café\r\ninclude é.conf") }
   expect stdout.out.utf8_lossy().split('\n').list() == [
