@@ -27,6 +27,8 @@ table Shape     | piece: Str  | unit: ColumnUnit {
   lines         | "é = 1\r\n" | :characters
   columns       | "aé€😀"     | :characters
   columns_utf16 | "aé€😀"     | :utf16
+  columns_bytes | "aé€😀"     | :bytes
+  columns_ascii | "x + y;"    | :characters
 }
 
 type Lookup =
