@@ -75,7 +75,7 @@ Where the proofs stop:
 
 ## What's only tested
 - That lookups take logarithmic time. test/growth.stet times each one, and fails if it's over 12 times as slow among a million texts, lines or repeats on one line as among a thousand. That catches a scan, or even a square root, but can't tell a logarithm from something close to it.
-- That `add` takes time in proportion to its text, and `origins` to its chain. test/scale.stet runs them at a million, and fails after 40 seconds of CPU time, so it only catches something like quadratic growth.
+- That `add` takes time in proportion to its text, and `origins` to its chain. test/proportion.stet fails if one large input takes over 12 times as long as small ones of the same total size, for each kind of line ending and for long lines. That catches quadratic growth, but may miss slower growth such as a square root for each step. test/scale.stet also runs both at a million.
 - That the default options are the ones in the table above.
 - The demo.
 - The wording of each error's message, and that a position prints as `line:column`.
