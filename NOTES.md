@@ -2,7 +2,8 @@
 
 ## Open questions about the spec
 - "The builder decides how columns are counted and which line endings are recognised" may mean whoever writes this package, or whoever makes a registry. Both are served: the package has defaults, and `Registry.new` can choose others.
-- The spec doesn't say what a registry does with another registry's span, and two integers can't say who issued them. One that isn't a stretch of whole characters in one of this registry's texts is refused. One that happens to be is read as this registry's own.
+- The spec doesn't say what a registry does with another registry's span, and two integers can't say who issued them. One that isn't a stretch of whole characters in one of this registry's texts is refused. One that is, as most are, is read as this registry's own, and gives the wrong text with no error. Should it be refused? That takes a third number in each span, or a separate range of offsets that the caller gives each registry.
+- The spec doesn't say whether a registry can be copied. It can, and Stet copies one unasked when a caller stores it and goes on using it. So a program with a single `Registry.new` can meet the wrong answer above. Should that be a compile error? Declaring `Registry` as a `unique type` does it, and the proofs still pass. But then no caller could copy a registry, or a record that holds one, and a web page couldn't keep one in a var.
 
 ## Rules that must always hold
 1. A span that I was given belongs to exactly one text, and reads back the characters that it was made from, even if it's empty and at the text's end.

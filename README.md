@@ -39,7 +39,9 @@ demo/main.stet is a longer example: a configuration loader that shows which incl
 
 A span has `size()` and `covers(other)`, and can be compared, sorted and used as a key. A call that's refused fails with a `spans.Error`, and changes nothing.
 
-Use a span only with the registry that issued it. Another registry fails with `:unknown_span` if the span doesn't fit any of its texts, but can't tell if it happens to.
+Use a span only with the registry that issued it. Another registry fails with `:unknown_span` if the span doesn't fit any of its texts. But every registry starts at the same offset, so the span usually does fit, and you get the wrong text with no error.
+
+A copy is another registry too, for any text that's added after it was made. Stet makes one without a warning if you store a registry and go on using it, as in `Lexer { sources }` followed by `sources.add(…)`. So keep your registry in one place, and pass it as `edit sources` to code that adds texts.
 
 ## Lines and columns
 Both start at 1. To choose how they're counted, write for example `Registry<Text>.new(column_unit: :utf16, line_endings: :lf_crlf)`.

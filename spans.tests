@@ -236,3 +236,14 @@ test "a copy accepts the spans from before it was made, and then goes its own wa
   own = twin.add("twin", 4, early)
   expect twin.label(own) == 4 and original.text(late) == "only in the original"
 }
+
+// This is the limit that README.md warns of, and an open question in NOTES.md.
+test "storing a registry that's still in use makes a copy, whose spans the original misreads" {
+  var sources = Registry<Text>.new()
+  file = sources.add("twice!(c)", "main.src")
+  var lexers = [sources]
+  expansion = lexers[0].add("c + c", "twice!", file)
+  _ = sources.add("let b = 2", "other.src")
+  expect lexers[0].text(expansion) == "c + c"
+  expect sources.text(expansion) == "let b" and sources.label(expansion) == "other.src"
+}
