@@ -58,7 +58,7 @@ A span takes 16 bytes, and memory is the only limit on the texts. `add` takes ti
 
 ## What's proved
 - Every span that a registry issues is in exactly one of its texts, even an empty span at a text's end. Any stretch of whole characters can be given a span, which reads back those characters and that text's label.
-- Later additions never change a span's characters, label, whole text, location, lines or origins, or what slicing or joining it gives. No call changes or removes a text.
+- Later additions never change a span's characters, label, whole text, location, lines or origins, or what slicing or joining it gives. No method of a registry changes or removes a text.
 - Two spans of one text can always be joined. The result is the smallest span that covers both, in either order. Spans of different texts are refused.
 - `origins` follows exactly the origins that were given to `add`, and always ends.
 - `locate` gives the line and column that counting from the top of the text would.
@@ -73,7 +73,7 @@ A span takes 16 bytes, and memory is the only limit on the texts. `add` takes ti
 Where the proofs stop:
 - They're checked for labels of Int. The package never looks inside a label.
 - They assume std's own claims, and that memory doesn't run out. They say nothing about how long a call takes.
-- They don't tell another registry's span from this one's if it happens to fit a text. That it fits is checked on every call.
+- They don't tell another registry's span from this one's if it fits one of this one's texts. That it fits is checked on every call.
 
 ## What's only tested
 - That lookups take logarithmic time. test/growth.stet times each one, and fails if it's over 12 times as slow among a million texts, lines or repeats on one line as among a thousand. That catches a scan, or even a square root, but can't tell a logarithm from something close to it.
