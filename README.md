@@ -41,7 +41,12 @@ A span has `size()` and `covers(other)`, and can be compared, sorted and used as
 
 Use a span only with the registry that issued it. Another registry fails with `:unknown_span` if the span doesn't fit any of its texts. But every registry starts at the same offset, so the span usually does fit, and you get the wrong text with no error.
 
-A copy is another registry too, for any text that's added after it was made. Stet makes one without a warning if you store a registry and go on using it, as in `Lexer { sources }` followed by `sources.add(…)`. So keep your registry in one place, and pass it as `edit sources` to code that adds texts.
+## Sharing a registry
+`Registry` is a `unique type`, so the compiler refuses to copy one, or any value that holds one. A copy would give the same offsets to other texts, and the two would misread each other's spans. You can still move a registry, return it, store it in a record or a list, and lend it for reading or for adding.
+
+That has some limits:
+- A web page can't keep a registry in a var, and a constant can't hold one.
+- Stet lets test code write `copy sources`, though it never makes a copy there unasked. Treat such a copy as another registry.
 
 ## Lines and columns
 Both start at 1. To choose how they're counted, write for example `Registry<Text>.new(column_unit: :utf16, line_endings: :lf_crlf)`.
@@ -78,6 +83,7 @@ Where the proofs stop:
 ## What's only tested
 - That lookups take logarithmic time. test/growth.stet times each one, and fails if it's over 12 times as slow among a million texts, lines or repeats on one line as among a thousand. That catches a scan, or even a square root, but can't tell a logarithm from something close to it.
 - That `add` takes time in proportion to its text, and `origins` to its chain. test/proportion.stet fails if one large input takes over 12 times as long as small ones of the same total size, for each kind of line ending and for long lines. That catches quadratic growth, but may miss slower growth such as a square root for each step. test/scale.stet also runs both at a million.
+- That a registry can't be copied. The compiler enforces it, and test/no_copies.sh checks that it refuses 11 ways of copying, on a registry and on values that hold one. No proof says it, since each follows one registry as it grows.
 - That the default options are the ones in the table above.
 - The demo.
 - The wording of each error's message, and that a position prints as `line:column`.

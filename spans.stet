@@ -64,7 +64,10 @@ type Origin { span: Span, source: Size }
 
 // Text number i has the offsets from starts[i] to starts[i] + its size, inclusive. That last one is
 // what keeps an empty span at a text's end from being taken for the start of the next text.
-pub type Registry<Label> {
+//
+// It's `unique` because a copy would issue the same offsets for other texts, and each would misread
+// the other's spans. No proof notices if that word goes, but test/no_copies.sh does.
+pub unique type Registry<Label> {
   starts: List<Size>,  // These are kept apart from the sources, so a search reads little memory.
   sources: List<Source<Label>>,
   next_start: Size,

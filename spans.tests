@@ -136,9 +136,9 @@ test "origins lead outward, and pass over unrelated texts" {
 }
 
 test "a text can't be made its own origin by borrowing the span that it's about to get" {
-  var registry = Registry<Int>.new()
+  var registry = Registry<Int>.new(), twin = Registry<Int>.new()
   _ = registry.add("first", 1)
-  var twin = copy registry
+  _ = twin.add("first", 1)
   upcoming = twin.add("second", 2)
   expect registry.add("second", 2, upcoming) fails :unknown_span(_)
   expect registry.size() == 1 and registry.add("second", 2) == upcoming
@@ -222,28 +222,4 @@ test "a text is kept exactly as it was given" {
   text = "\u{feff} e\u{301}\u{0}\u{b}\u{c}\u{85}\u{2028}\u{2029} "
   span = registry.add("{text}\r\n", 1)
   expect registry.text(span) == "{text}\r\n" and registry.text(try registry.line(span, 1)) == text
-}
-
-test "a copy accepts the spans from before it was made, and then goes its own way" {
-  var original = Registry<Int>.new()
-  root = original.add("include", 1)
-  early = original.add("early", 2, root)
-  var twin = copy original
-  late = original.add("only in the original", 3)
-  expect twin.text(early) == "early" and twin.origins(early) == [root]
-  expect twin.text(late) fails :unknown_span(late)
-
-  own = twin.add("twin", 4, early)
-  expect twin.label(own) == 4 and original.text(late) == "only in the original"
-}
-
-// This is the limit that README.md warns of, and an open question in NOTES.md.
-test "storing a registry that's still in use makes a copy, whose spans the original misreads" {
-  var sources = Registry<Text>.new()
-  file = sources.add("twice!(c)", "main.src")
-  var lexers = [sources]
-  expansion = lexers[0].add("c + c", "twice!", file)
-  _ = sources.add("let b = 2", "other.src")
-  expect lexers[0].text(expansion) == "c + c"
-  expect sources.text(expansion) == "let b" and sources.label(expansion) == "other.src"
 }
