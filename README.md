@@ -44,7 +44,31 @@ Use a span only with the registry that issued it. Another registry fails with `:
 ## Sharing a registry
 `Registry` is a `unique type`, so the compiler refuses to copy one, or any value that holds one. A copy would give the same offsets to other texts, and the two would misread each other's spans. You can still move a registry, return it, store it in a record or a list, and lend it for reading or for adding.
 
-That has some limits:
+So a lexer and its caller share one by lending it. The lexer keeps only spans, and takes the registry as `edit sources` where it adds a text, or as plain `sources` where it only reads:
+
+```stet
+import local/spans { Registry, Span }
+
+type Lexer { call: Span }
+
+fn Lexer.expand(self, edit sources: Registry<Text>) -> Span {
+  sources.add("c + c", "twice!", origin: @call)
+}
+
+fn main() {
+  var sources = Registry<Text>.new()
+  lexer = Lexer { call: sources.add("twice!(c)", "main.src") }
+  expansion = lexer.expand(edit sources)
+  _ = sources.add("let b = 2", "other.src")
+  Console.print("{sources.label(expansion)}: {sources.text(expansion)}")
+}
+```
+```text
+twice!: c + c
+```
+Or the lexer can own the registry, as the demo's loader does. `Lexer { sources }` then moves it, and the caller goes on through `lexer.sources`.
+
+Being unique has some limits:
 - A web page can't keep a registry in a var, and a constant can't hold one.
 - Stet lets test code write `copy sources`, though it never makes a copy there unasked. Treat such a copy as another registry.
 

@@ -59,6 +59,16 @@ test "a span that this registry can't have issued is refused" {
   expect registry.line(foreign, 1) fails :unknown_span(_)
 }
 
+// This is the limit that README.md warns of.
+test "another registry's span is refused only if it fits no text" {
+  var issuer = Registry<Int>.new(), shorter = Registry<Int>.new(), longer = Registry<Int>.new()
+  span = issuer.add("abc", 1)
+  _ = shorter.add("x", 2)
+  _ = longer.add("wxyz", 3)
+  expect shorter.text(span) fails :unknown_span(span)
+  expect longer.text(span) == "wxy"
+}
+
 unique type Ticket { number: Int }
 
 test "a label needn't be copyable" {
