@@ -66,7 +66,7 @@ fn main() {
 ```text
 twice!: c + c
 ```
-Or the lexer can own the registry, as the demo's loader does. `Lexer { sources }` then moves it, and the caller goes on through `lexer.sources`.
+Or the lexer can own the registry, as the demo's loader does. `Lexer { sources }` then moves it, and the caller goes on through `lexer.sources`. Once the last text is in, several readers can also keep `Frozen.of(sources)`. Copying that only shares the one registry, and nothing can add to it.
 
 Being unique has some limits:
 - A web page can't keep a registry in a var, and a constant can't hold one.
