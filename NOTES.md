@@ -1,7 +1,7 @@
 # Notes
 
 ## Open questions about the spec
-- Should a caller's tests be kept from copying a registry too? Stet lets test code write `copy` on a `unique` value, and such a copy misreads spans as another registry would. A `cleanup` on `Registry` would refuse it, but then no program could share a registry in a `Frozen`. So it has none.
+None.
 
 ## Rules that must always hold
 1. A span that I was given belongs to exactly one text, and reads back the characters that it was made from, even if it's empty and at the text's end.
@@ -11,7 +11,11 @@
 5. A span's line and column are what I'd get by counting from the top of its text.
 6. Finding a span's text and line takes logarithmic time.
 7. In a program that makes only one registry, every span reads back the characters and label that it was made from.
-8. A registry can't be copied, by accident or on purpose, and nor can a value that holds one. It can still be moved, returned, stored in a record or a list, and lent for reading or for adding.
+8. A program can't copy a registry, by accident or on purpose, and nor can it copy a value that holds one. It can still be moved, returned, stored in a record or a list, and lent for reading or for adding.
+9. On a terminal, a report's marks stand under exactly the quoted characters that belong to the span, apart from the single mark of a line that would have none.
+10. Whatever the texts, labels and messages hold, a report has no control character but the LF that ends each row.
+11. Any spans that the registry issued can be reported, and adding more texts never changes their report.
+12. A huge line, span or text costs a report nothing beyond logarithmic lookups. It may take a step for each origin.
 
 ## Other rules
 - Whoever makes a registry chooses how its columns are counted and which line endings it recognises. README.md has the defaults.
@@ -22,5 +26,12 @@
 - Form feed, vertical tab, U+0085, U+2028 and U+2029 never end a line.
 - Each `add` makes a new text, even if its characters and label equal an earlier one's. Texts can't be changed or removed.
 - An empty span counts in a join, so the result reaches as far as its position.
-- A call that's wrong in several ways gets the first error that applies: an unknown span (in a join, the first of the two), a range that's backward or outside the span, a start inside a character, and then an end inside one.
+- A call that's wrong in several ways gets the first error that applies: an unknown span (in a join or a report, the first one), a range that's backward or outside the span, a start inside a character, and then an end inside one.
 - Spans sort by the order in which their texts were added, then by start, and then by end.
+- Test code may copy a registry, by writing `copy`. Refusing that would also keep a finished registry from being shared in a `Frozen`.
+- A report has a block for each span in the order given, and then one for each of its origins, outward. Those are left out if an earlier span of the list is in the same text, but not because an earlier origin was. Of more than eight, the first four and the last four are shown.
+- A block quotes from the line of its span's start to that of its last character. Of more than six lines, the first three and the last three are shown. Of a line over 120 code points, 120 are shown, from 40 before the span's part of it if the line allows.
+- A report shows a tab as four spaces, and U+0000 to U+001F, U+007F to U+009F, U+2028 to U+202E and U+2066 to U+2069 like `<U+001B>`. No row ends with a space.
+- What a reader sees as one character is marked whole if the span has any of it. A line that gets no mark that way gets one where the span's part of it starts, and a place in a line's ending counts as just after its last character.
+- That single mark goes under the first cell of a character that an empty span is inside. It's under the first dot of `...` if nothing that's quoted from there on takes a cell.
+- Characters are told apart in the quoted part of a line alone, as a terminal would, even if the cut splits one. A tab or an escaped character is always one by itself, so an accent after it isn't part of it.
