@@ -9,6 +9,8 @@ must only panic explicitly
 
 import ./columns { Columns, width_of }
 import ./lines { Lines, line_of, line_start_of }
+import ./quotes
+import ./rows { written }
 
 // A stretch of whole characters in one text, from `start` up to but not including `end`. These are
 // the registry's offsets, and not positions in the text. Nothing ties a span to one registry, so
@@ -36,6 +38,9 @@ Position is Shown {
 
 // `end` is just after the span's last character, so for an empty span it equals `start`.
 pub data Location { start: Position, end: Position }
+
+// What a report has to say about one span.
+pub data Note { span: Span, message: Text }
 
 pub type ColumnUnit = columns.ColumnUnit
 pub type LineEndings = lines.LineEndings
@@ -333,6 +338,24 @@ pub fn Registry.origins(self, span: Span) -> List<Span> fails Error {
   }
 
   chain
+}
+
+// Explains each note with the lines that its span is on, in a text that's safe to send to a
+// terminal. `name` gives the name of the text that has a label.
+pub fn Registry.report(self, notes: [Note], name: fn(Label) -> Text) -> Text fails Error {
+  var rows = List<Text>()
+  for note in notes {
+    rows.append(@block(note.span, name(@label(note.span)), note.message))
+  }
+
+  written(rows)
+}
+
+// Returns a span's rows in a report.
+fn Registry.block(self, span: Span, name: Str, words: Str) -> List<Text> fails Error {
+  Location { start, end } = @locate(span)
+  source = @sources[@find(span)]
+  ["{name}:{start}: {words}"] + quotes.quote(source.text, source.lines, start.offset, end.offset)
 }
 
 // Returns the number of the one text that holds the span.
