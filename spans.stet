@@ -340,15 +340,44 @@ pub fn Registry.origins(self, span: Span) -> List<Span> fails Error {
   chain
 }
 
-// Explains each note with the lines that its span is on, in a text that's safe to send to a
-// terminal. `name` gives the name of the text that has a label.
-pub fn Registry.report(self, notes: [Note], name: fn(Label) -> Text) -> Text fails Error {
-  var rows = List<Text>()
+const origins_at_each_end = 4
+
+// Explains each note with the lines that its span is on, and then those of its origins, in a text
+// that's safe to send to a terminal. Given a text's label, `name` returns that text's name, and
+// `phrase` says how it came in, such as "included here".
+pub fn Registry.report(
+  self,
+  notes: [Note],
+  name: fn(Label) -> Text,
+  phrase: fn(Label) -> Text,
+) -> Text fails Error {
+  var rows = List<Text>(), traced = Set<Size>()
   for note in notes {
     rows.append(@block(note.span, name(@label(note.span)), note.message))
+    if traced.add(@find(note.span)) { rows.append(@origin_blocks(note.span, name, phrase)) }
   }
 
   written(rows)
+}
+
+fn Registry.origin_blocks(
+  self,
+  span: Span,
+  name: fn(Label) -> Text,
+  phrase: fn(Label) -> Text,
+) -> List<Text> fails Error {
+  chain = @origins(span)
+  var rows = List<Text>()
+  for index in quotes.abridged(chain.size, origins_at_each_end) {
+    if index is some(n) {
+      brought_in = if n == 0 { span } else { chain[n - 1] }
+      rows.append(@block(chain[n], name(@label(chain[n])), phrase(@label(brought_in))))
+    } else {
+      rows.push("... {chain.size - 2 * origins_at_each_end} more")
+    }
+  }
+
+  rows
 }
 
 // Returns a span's rows in a report.

@@ -2,7 +2,11 @@
 import spans { Note, Registry, Span }
 
 fn report_of(sources: Registry<Text>, notes: [(Span, Str)]) -> Text {
-  sources.report(notes.map(((span, message)) => Note { span, message }), label => label)
+  sources.report(
+    notes.map(((span, message)) => Note { span, message }),
+    name: label => label,
+    phrase: label => "{label} comes in here",
+  )
 }
 
 // Reports one span of a text that's named f.
@@ -97,4 +101,100 @@ test "an empty list gives an empty text, and the first unknown span is refused" 
   abcd = third.add("abcd", "abcd")
   expect report_of(sources, []) == ""
   expect report_of(sources, [(x, "a"), (abc, "b"), (abcd, "c")]) fails :unknown_span(abc)
+}
+
+test "origins follow the first span of each text" {
+  var sources = Registry<Text>.new()
+  file = sources.add("let a = 1\nlet b = twice!(c)\n", "main.src")
+  expansion = sources.add("c + c", "twice!", origin: sources.slice(file, 18, 27))
+  notes = [
+    (sources.slice(expansion, 2, 3), "can't add these"),
+    (sources.slice(expansion, 4, 5), "this is a list"),
+    (sources.slice(file, 4, 5), "did you mean this?"),
+  ]
+
+  expect report_of(sources, notes) == rows([
+    "twice!:1:3: can't add these",
+    "1 | c + c",
+    "  |   ^",
+    "main.src:2:9: twice! comes in here",
+    "2 | let b = twice!(c)",
+    "  |         ^^^^^^^^^",
+    "twice!:1:5: this is a list",
+    "1 | c + c",
+    "  |     ^",
+    "main.src:1:5: did you mean this?",
+    "1 | let a = 1",
+    "  |     ^",
+  ])
+}
+
+// The rows that don't quote or mark a line.
+fn headings(report: Str) -> List<Text> {
+  report.lines().filter(row => not row.contains(" |")).map(row => "{row}")
+}
+
+test "only an earlier span of the list, in the very same text, leaves origins out" {
+  var sources = Registry<Text>.new()
+  top = sources.add("x", "top")
+  middle = sources.add("x", "middle", top)
+  twin = sources.add("x", "middle", top)
+  inner = sources.add("x", "inner", middle)
+  notes = [(inner, "a"), (middle, "b"), (twin, "c"), (inner, "d")]
+  expect headings(report_of(sources, notes)) == [
+    "inner:1:1: a",
+    "middle:1:1: inner comes in here",
+    "top:1:1: middle comes in here",
+    "middle:1:1: b",
+    "top:1:1: middle comes in here",
+    "middle:1:1: c",
+    "top:1:1: middle comes in here",
+    "inner:1:1: d",
+  ]
+}
+
+// Reports the last of t1, t2 and so on, each of which has all of the one before as its origin.
+fn report_at_depth(depth: Int, first_text: Str) -> Text {
+  var sources = Registry<Text>.new()
+  var last = sources.add(first_text, "t0")
+  for n in 1..=depth { last = sources.add("x", "t{n}", last) }
+  report_of(sources, [(last, "deep")])
+}
+
+fn block_of_x(heading: Str) -> Text { rows([heading, "1 | x", "  | ^"]) }
+
+test "of ten origins, the first four and the last four get blocks" {
+  expect report_at_depth(10, "a\nb\nc\nd\ne\nf\ng")
+    == [
+      block_of_x("t10:1:1: deep"),
+      block_of_x("t9:1:1: t10 comes in here"),
+      block_of_x("t8:1:1: t9 comes in here"),
+      block_of_x("t7:1:1: t8 comes in here"),
+      block_of_x("t6:1:1: t7 comes in here"),
+      "... 2 more\n",
+      block_of_x("t3:1:1: t4 comes in here"),
+      block_of_x("t2:1:1: t3 comes in here"),
+      block_of_x("t1:1:1: t2 comes in here"),
+      "t0:1:1: t1 comes in here\n",
+      rows(["1 | a", "  | ^", "2 | b", "  | ^", "3 | c", "  | ^"]),
+      "...\n",
+      rows(["5 | e", "  | ^", "6 | f", "  | ^", "7 | g", "  | ^"]),
+    ].join("")
+}
+
+test "eight origins all get blocks, and the middle one of nine is left out" {
+  expect headings(report_at_depth(8, "x")).map(row => row.first_bytes(2)).join(" ")
+    == "t8 t7 t6 t5 t4 t3 t2 t1 t0"
+  expect headings(report_at_depth(9, "x"))[4..7]
+    == ["t5:1:1: t6 comes in here", "... 1 more", "t3:1:1: t4 comes in here"]
+}
+
+unique type Include { path: Text, how: Text }
+
+test "a label can be of any type, even one that can't be copied, and its phrase is escaped" {
+  var sources = Registry<Include>.new()
+  file = sources.add("x", Include { path: "a", how: "never shown" })
+  span = sources.add("x", Include { path: "b", how: "read\u{7}here" }, file)
+  expect sources.report([Note { span, message: "bad" }], label => label.path, label => label.how)
+    == block_of_x("b:1:1: bad") + block_of_x("a:1:1: read<U+0007>here")
 }
