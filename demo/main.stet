@@ -1,6 +1,5 @@
 // A configuration loader. It shows which included file set each value, and explains a bad line.
-import spans { Registry, Span }
-import unicode
+import spans { Note, Registry, Span }
 
 const files: Map<Text, Text> = Map.of_pairs([
   ("app.conf", "name = Café Otter\nport = 80\ninclude site.conf\n"),
@@ -53,22 +52,9 @@ fn Loader.trimmed(self, span: Span) -> Span {
 
 fn Loader.place(self, span: Span) -> Text { "{@sources.label(span)}:{@sources.locate(span).start}" }
 
-fn Loader.quoted(self, span: Span) -> Text { @sources.text(span).replace("\t", "    ") }
-
-// The span has to be within one line.
 fn Loader.report(self, span: Span, message: Str) {
-  number = @sources.locate(span).start.line
-  line = @sources.line(span, number) else panic("a span's own line exists")
-
-  // A column isn't a cell on the screen, since a tab or a wide character takes several.
-  before = @sources.slice(line, 0, span.start - line.start)
-  indent = " ".repeat(unicode.display_width(@quoted(before)))
-  marks = "^".repeat(unicode.display_width(@quoted(span)))
-
-  Console.print("{@place(span)}: {message}")
-  Console.print("  | {@quoted(line)}")
-  Console.print("  | {indent}{marks}")
-  for origin in @sources.origins(span) { Console.print("  included from {@place(origin)}") }
+  report = @sources.report([Note { span, message }], name => name, _ => "included here")
+  Console.print(report.trim_suffix("\n"))
 }
 
 fn main() {

@@ -6,10 +6,14 @@ test "it explains the cycle, and says where each value was last set" {
   expect code == 0
   expect stdout.out.utf8_lossy().lines() == [
     "local.conf:2:11: app.conf would include itself",
-    "  |   include app.conf",
+    "2 |   include app.conf",
     "  |           ^^^^^^^^",
-    "  included from site.conf:2:9",
-    "  included from app.conf:3:9",
+    "site.conf:2:9: included here",
+    "2 | include local.conf",
+    "  |         ^^^^^^^^^^",
+    "app.conf:3:9: included here",
+    "3 | include site.conf",
+    "  |         ^^^^^^^^^",
     "name is Café Otter, set at app.conf:1:8",
     "port is 8080, set at local.conf:1:8",
     "theme is dark, set at site.conf:3:9",
@@ -21,10 +25,10 @@ test "a bad line is quoted without its ending, and an accented letter gets one m
   with Console = edit stdout { loader.load("bad.conf", "a = 1\r\n café\r\ninclude é.conf") }
   expect stdout.out.utf8_lossy().split('\n').list() == [
     "bad.conf:2:2: expected a setting or an include",
-    "  |  café",
+    "2 |  café",
     "  |  ^^^^",
     "bad.conf:3:9: there's no such file",
-    "  | include é.conf",
+    "3 | include é.conf",
     "  |         ^^^^^^",
     "",
   ]
@@ -35,12 +39,19 @@ test "the marks are under the bad text after a tab, and under all of a wide char
   with Console = edit stdout { loader.load("bad.conf", "\toops\ninclude 設定.conf") }
   expect stdout.out.utf8_lossy().lines() == [
     "bad.conf:1:2: expected a setting or an include",
-    "  |     oops",
+    "1 |     oops",
     "  |     ^^^^",
     "bad.conf:2:9: there's no such file",
-    "  | include 設定.conf",
+    "2 | include 設定.conf",
     "  |         ^^^^^^^^^",
   ]
+}
+
+test "a file's escape codes don't reach the terminal" {
+  var stdout = FakeStdout.new(), loader = Loader { sources: Registry.new() }
+  with Console = edit stdout { loader.load("bad.conf", "\u{1b}[2J") }
+  expect stdout.out.utf8_lossy().lines()
+    == ["bad.conf:1:1: expected a setting or an include", "1 | <U+001B>[2J", "  | ^^^^^^^^^^^"]
 }
 
 // These take different numbers of bytes, of columns and of cells on the screen.
@@ -80,5 +91,9 @@ test "on a terminal, the marks are under just the span" (before: List<Piece>, in
 
   rows = stdout.out.utf8_lossy().lines().map(row => cells_of(row))
   expect rows[2].find('^') == try rows[1].find('<')
-  expect rows[2].find_last_where(cell => cell == '^') == try rows[1].find('>')
+
+  // A long line is cut after 120 code points, of which up to 40 are before the span.
+  is_cut = line.char_count() > max(120, text_of(before).char_count() + 80)
+  last_cell = if is_cut { rows[1].size - "...".size - 1 } else { try rows[1].find('>') }
+  expect rows[2].find_last_where(cell => cell == '^') == last_cell
 }
