@@ -1,6 +1,6 @@
 // Checks that every lookup takes logarithmic time, by timing it on a small registry and on large
 // ones. Only the ratio is judged, so the machine's speed doesn't matter.
-import spans { ColumnUnit, Registry, Span }
+import spans { ColumnUnit, Note, Registry, Span }
 import tasks
 
 const small_size = 1000
@@ -18,6 +18,9 @@ const place_count = 32
 const calls_per_round = 200 * place_count
 const rounds = 15
 
+// A report takes hundreds of times as long as another lookup, so it's made once for each place.
+const reports_per_round = place_count
+
 // This is CPU time, and is only reached if a lookup or `add` is far too slow.
 const time_limit = 40s
 
@@ -29,6 +32,8 @@ table Shape     | piece: Str  | unit: ColumnUnit {
   columns_utf16 | "aé€😀"     | :utf16
   columns_bytes | "aé€😀"     | :bytes
   columns_ascii | "x + y;"    | :characters
+  accents       | "\u{301}"   | :characters  // A reader sees the whole line as one character.
+  flags         | "🇫🇷"        | :characters  // Which two make a flag depends on all that come before.
 }
 
 type Lookup =
@@ -45,6 +50,8 @@ type Lookup =
   | origin
   | origins
   | unknown_span
+  | report
+  | report_whole
 
 // One copy of the piece, and what the registry should say about it.
 data Place { span: Span, whole: Span, label: Int, offset: Int, line: Int, origin: Span }
@@ -99,7 +106,13 @@ fn Sample.is_right(self, lookup: Lookup, place: Place) -> Bool {
     :origin => @registry.origin(span) == origin
     :origins => @registry.origins(span).last() == @root
     :unknown_span => is_refused(() => @registry.whole(@foreign))
+    :report => @report(span).starts_with("{label}:{line}:")
+    :report_whole => @report(whole).starts_with("{label}:1:1: wrong\n")
   }
+}
+
+fn Sample.report(self, span: Span) -> Text {
+  @registry.report([Note { span, message: "wrong" }], label => "{label}", _ => "included here")
 }
 
 fn is_refused(call: fn() -> Span fails spans.Error) -> Bool {
@@ -108,8 +121,9 @@ fn is_refused(call: fn() -> Span fails spans.Error) -> Bool {
 }
 
 fn Sample.time_round(self, lookup: Lookup) -> Duration {
+  calls = if lookup is :report | :report_whole { reports_per_round } else { calls_per_round }
   start = Clock.monotonic()
-  for n in 0..calls_per_round {
+  for n in 0..calls {
     place = @places[n % place_count]
     if not @is_right(lookup, place) {
       fail WrongAnswer { lookup, label: place.label, offset: place.offset }

@@ -1,7 +1,8 @@
-// Checks that `add` takes time in proportion to its text, and `origins` to its chain. Each is timed
-// on one large input, and on enough small ones to make the same total. Both then use as much
-// memory, so they take about as long, whatever the machine's speed.
-import spans { Registry, Span }
+// Checks that `add` takes time in proportion to its text, `origins` to its chain, and `report` to
+// its notes and their origins. Each is timed on one large input, and on enough small ones to make
+// the same total. Both then use as much memory, so they take about as long, whatever the machine's
+// speed.
+import spans { Note, Registry, Span }
 import tasks
 
 const small_size = 1000
@@ -25,7 +26,7 @@ table Shape  | piece: Str {
   mixed_line | "aé€😀"
 }
 
-type Job = add_text(Shape) | add_chain | trace_chain
+type Job = add_text(Shape) | add_chain | trace_chain | report_chain | report_texts
 
 // Each text was expanded from the one before it, and `last` is the last one's span.
 type Chain { registry: Registry<Int>, last: Span }
@@ -74,7 +75,36 @@ fn time_round(job: Job, size: Size, count: Size) -> Duration {
       if traces.any(links => links.size != size) { fail WrongAnswer { job, size } }
       time
     }
+    :report_chain => {
+      // The notes are all in one text, so its chain should be followed just once.
+      chains = List.filled_by(count, _ => Chain.new(size))
+      timed(() => {
+        for chain in chains {
+          notes = List.filled(size / 10, Note { span: chain.last, message: "wrong" })
+          if not report_of(chain.registry, notes).contains("... {size - 8} more") {
+            fail WrongAnswer { job, size }
+          }
+        }
+      })
+    }
+    :report_texts => {
+      // Each note is in a text of its own.
+      var registry = Registry<Int>.new()
+      lists = List.filled_by(count, _ => {
+        List.filled_by(size / 2, n => Note { span: registry.add("x", n), message: "wrong" })
+      })
+
+      timed(() => {
+        for notes in lists {
+          if report_of(registry, notes).count("^") != notes.size { fail WrongAnswer { job, size } }
+        }
+      })
+    }
   }
+}
+
+fn report_of(registry: Registry<Int>, notes: [Note]) -> Text {
+  registry.report(notes, label => "{label}", _ => "expanded here")
 }
 
 fn timed<E>(work: fn() fails E) -> Duration fails E {
@@ -101,5 +131,7 @@ fn main() {
     for shape in Shape.all { check_proportion(:add_text(shape)) }
     check_proportion(:add_chain)
     check_proportion(:trace_chain)
+    check_proportion(:report_chain)
+    check_proportion(:report_texts)
   })
 }

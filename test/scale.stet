@@ -1,5 +1,5 @@
 // Checks and times a million texts, a million lines, and a million characters on one line.
-import spans { Registry, Span }
+import spans { Note, Registry, Span }
 import tasks
 
 const count = 1_000_000
@@ -30,6 +30,11 @@ fn many_texts() {
     chain = registry.origins(wholes[count - 1])
     if chain.reversed() != wholes[..count - 1] { fail WrongAnswer { number: chain.size } }
   })
+
+  timed("report the last one", () => {
+    report = report_of(registry, wholes[count - 1])
+    if not report.contains("\n... {count - 9} more\n") { fail WrongAnswer { number: report.size } }
+  })
 }
 
 // Locates the start of each copy of `piece` in a text that repeats it.
@@ -45,6 +50,17 @@ fn one_text(name: Str, piece: Str, expected: fn(Int) -> (Int, Int)) {
       if (start.line, start.column) != expected(number) { fail WrongAnswer { number } }
     }
   })
+
+  timed("report all of it a thousand times", () => {
+    for _ in 0..1000 {
+      report = report_of(registry, wholes[0])
+      if report.size > 1000 { fail WrongAnswer { number: report.size } }
+    }
+  })
+}
+
+fn report_of(registry: Registry<Int>, span: Span) -> Text {
+  registry.report([Note { span, message: "wrong" }], label => "{label}", _ => "expanded here")
 }
 
 fn timed<E>(name: Str, work: fn() fails E) fails E {
