@@ -14,6 +14,9 @@ const ellipsis = "..."
 
 // Returns the rows that quote and mark text[start..end]. They're still to be escaped.
 pub fn quote(text: Str, lines: Lines, start: Size, end: Size) -> List<Text> {
+  proved require lines.describes(text, :lf_crlf) or lines.describes(text, :lf_crlf_cr)
+  require start <= end, text.is_boundary(start), text.is_boundary(end)
+
   first = lines.number_at(start)
   last = lines.number_at(max(start, end - 1))
   digits = "{last}".size
@@ -39,6 +42,10 @@ pub fn quote(text: Str, lines: Lines, start: Size, end: Size) -> List<Text> {
 // Returns the indexes to show of `count` items: the first and the last `kept`, with a none between
 // them if that leaves any out.
 pub fn abridged(count: Size, kept: Size) -> List<Size?> {
+  claim every index in result {
+    if index is some(n) { n < count }
+  }
+
   if count <= 2 * kept { return List.filled_by(count, n => some(n)) }
   List.filled_by(2 * kept + 1, n => {
     if n < kept { some(n) } else if n == kept { none } else { some(count - 1 - (2 * kept - n)) }
@@ -48,6 +55,8 @@ pub fn abridged(count: Size, kept: Size) -> List<Size?> {
 // Returns what's quoted of a line, and the marks to go under it. The span's part of the line is
 // line[start..end].
 fn quote_line(line: Str, start: Size, end: Size) -> (Text, Text) {
+  require start <= end, line.is_boundary(start), line.is_boundary(end)
+
   (left, right) = window(line, start)
   (indent, count) = marked_cells(line[left..right], start - left, min(end, right) - left)
   before = if left > 0 { ellipsis } else { "" }
@@ -58,23 +67,63 @@ fn quote_line(line: Str, start: Size, end: Size) -> (Text, Text) {
 // Returns the offsets of the part of a line to quote, for a span whose part starts at `start`. The
 // line may be huge, so this only walks outward from there.
 fn window(line: Str, start: Size) -> (Size, Size) {
+  require line.is_boundary(start)
+
+  claim result.0 <= start <= result.1 and line.is_boundary(result.0) and line.is_boundary(result.1)
+  claim line[result.0..result.1].char_count() == min(line.char_count(), 120)
+
+  claim result.1 - result.0 <= 4 * max_quoted
+
+  // It starts 40 before the span's part, unless it would then run off an end of the line.
+  claim line[..result.0].char_count()
+    == max(0, min(line[..start].char_count() - 40, line.char_count() - 120))
+
   ideal_left = step_back(line, start, lead)
   right = ideal_left + line[ideal_left..].first_chars(max_quoted).size
-  (step_back(line, right, max_quoted), right)
+  left = step_back(line, right, max_quoted)
+  proof counts_add(line, ideal_left, right)
+  proof counts_add(line, ideal_left, line.size)
+  proof counts_add(line, start, line.size)
+  proof counts_add(line, start, left)
+  proof counts_add(line, right, start)
+  proof counts_add(line, left, right)
+  spec part = line[left..right]
+  prove part.size <= 4 * part.char_count()
+  (left, right)
 }
 
 // Returns the offset that's `count` code points before `at`, or 0 if there are fewer.
 fn step_back(line: Str, at: Size, count: Size) -> Size {
+  require line.is_boundary(at)
+
+  claim result <= at and line.is_boundary(result)
+  claim line[..result].char_count() == max(0, line[..at].char_count() - count)
+
   var rest = line[..at]
-  for _ in 0..count { _ = rest.next_back() }
+  for steps in 0..count {
+    invariant rest.size <= at and line.is_boundary(rest.size) and rest == line[..rest.size]
+    invariant rest.char_count() == max(0, line[..at].char_count() - steps)
+
+    _ = rest.next_back()
+  }
+
   rest.size
 }
 
 // Returns how many terminal cells come before the marks for text[start..end], and how many get one.
 // A grapheme is what a reader sees as one character, so it's marked whole or not at all.
 fn marked_cells(text: Str, start: Size, end: Size) -> (Int, Int) {
+  proved require text.size <= 4 * max_quoted
+
+  claim 0 <= result.0 <= 1 << 58
+
   var indent = 0, count = 0, at = 0
   for grapheme in unicode.graphemes(text) {
+    invariant at + _rest.rest.size == text.size
+
+    // This is far more than they can be, but it's all that display_width promises.
+    invariant 0 <= indent and 0 <= count and indent + count <= at * (1 << 48)
+
     width = unicode.display_width(shown(grapheme))
     next = at + grapheme.size
     if next <= start { indent += width } else if max(at, start) < min(next, end) { count += width }
@@ -83,4 +132,16 @@ fn marked_cells(text: Str, start: Size, end: Size) -> (Int, Int) {
   }
 
   (indent, max(count, 1))
+}
+
+proof fn counts_add(line: [u8], a: Int, b: Int) {
+  require line.is_boundary(a), line.is_boundary(b)
+
+  claim if a <= b {
+    line[..a].char_count() + line[a..b].char_count() == line[..b].char_count()
+  }
+
+  claim if a < b { line[..a].char_count() < line[..b].char_count() }
+
+  if a < b { prove line[a..a + 1].char_count() == 1 }
 }

@@ -2,8 +2,12 @@
 
 // Returns the rows as they're shown, each with an LF in place of any spaces at its end.
 pub fn written(rows: [Text]) -> Text {
+  claim is_rows(result) and result.bytes.count_of('\n') == rows.size
+
   var output = ""
-  for row in rows {
+  for n, row in rows {
+    invariant is_rows(output) and output.bytes.count_of('\n') == n
+
     output.add(shown(row).trim_end_chars(" "))
     output.push('\n')
   }
@@ -13,8 +17,12 @@ pub fn written(rows: [Text]) -> Text {
 
 // Replaces each character that would move the cursor, send a command or reorder the row.
 pub fn shown(text: Str) -> Text {
+  claim every at in 0..result.size { not is_control_at(result, at) }
+
   var output = ""
   for char in text.chars {
+    invariant every at in 0..output.size { not is_control_at(output, at) }
+
     match Int(char) {
       0x09 => output.add("    ")
       0x00..=0x1f | 0x7f..=0x9f | 0x2028..=0x202e | 0x2066..=0x2069 => {
@@ -25,4 +33,21 @@ pub fn shown(text: Str) -> Text {
   }
 
   output
+}
+
+// Whether the UTF-8 at this offset is one of U+0000 to U+001F, or U+007F to U+009F.
+pub spec fn is_control_at(text: [u8], at: Int) -> Bool {
+  require 0 <= at < text.size
+
+  text[at] < 0x20
+    or text[at] == 0x7f
+    or (text[at] == 0xc2 and at + 1 < text.size and text[at + 1] < 0xa0)
+}
+
+// Whether the text is whole rows, each with an LF as its only control character and no space before
+// that.
+pub spec fn is_rows(text: [u8]) -> Bool {
+  (text.size == 0 or text[text.size - 1] == '\n') and every at in 0..text.size {
+    if is_control_at(text, at) { text[at] == '\n' and text.get(at - 1) != ' ' }
+  }
 }

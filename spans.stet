@@ -10,7 +10,7 @@ must only panic explicitly
 import ./columns { Columns, width_of }
 import ./lines { Lines, line_of, line_start_of }
 import ./quotes
-import ./rows { written }
+import ./rows { is_rows, written }
 
 // A stretch of whole characters in one text, from `start` up to but not including `end`. These are
 // the registry's offsets, and not positions in the text. Nothing ties a span to one registry, so
@@ -351,8 +351,18 @@ pub fn Registry.report(
   name: fn(Label) -> Text,
   phrase: fn(Label) -> Text,
 ) -> Text fails Error {
+  claim if succeeds { is_rows(result) and result.is_empty() == notes.is_empty() }
+  claim succeeds == every note in notes { @knows(note.span) }
+  claim every n, note in notes {
+    if not @knows(note.span) and every earlier in notes[..n] { @knows(earlier.span) } {
+      fails :unknown_span(note.span)
+    }
+  }
+
   var rows = List<Text>(), traced = Set<Size>()
-  for note in notes {
+  for n, note in notes {
+    invariant rows.size >= n and (n > 0 or rows.is_empty())
+
     rows.append(@block(note.span, name(@label(note.span)), note.message))
     if traced.add(@find(note.span)) { rows.append(@origin_blocks(note.span, name, phrase)) }
   }
