@@ -1,6 +1,6 @@
 // Laws about several calls. This file is only here for its proofs, and users can't import it.
 import ./columns
-import ./spans { Registry, Span }
+import ./spans { Note, Registry, Span }
 
 pub data Addition { text: Text, label: Int, origin: Span? }
 
@@ -103,6 +103,27 @@ proof fn chains_agree(
   prove a.get(0) == b.get(0)
 
   if a.size > 0 { chains_agree(before, after, a[0], a[1..], b[1..]) }
+}
+
+pub proof fn reports_never_change(
+  before: Registry<Int>,
+  after: Registry<Int>,
+  notes: [Note],
+  name: fn(Int) -> Text,
+  phrase: fn(Int) -> Text,
+) {
+  require after.extends(before), every note in notes { before.knows(note.span) }
+
+  claim if before.report(notes, name, phrase) returns a
+      and after.report(notes, name, phrase) returns b {
+    a == b
+  }
+
+  prove every note in notes { after.origins(note.span) == before.origins(note.span) } by {
+    origins_never_change(before, after, note.span)
+  }
+
+  spans.reports_agree(before, after, notes, name, phrase)
 }
 
 pub proof fn join_ignores_order(registry: Registry<Int>, a: Span, b: Span) {

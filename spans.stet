@@ -7,6 +7,8 @@ pub module
 
 must only panic explicitly
 
+part proofs/reports
+
 import ./columns { Columns, width_of }
 import ./lines { Lines, line_of, line_start_of }
 import ./quotes
