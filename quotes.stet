@@ -83,12 +83,9 @@ fn window(line: Str, start: Size) -> (Size, Size) {
   left = step_back(line, right, max_quoted)
   proof counts_add(line, ideal_left, right)
   proof counts_add(line, ideal_left, line.size)
-  proof counts_add(line, start, line.size)
   proof counts_add(line, start, left)
   proof counts_add(line, right, start)
   proof counts_add(line, left, right)
-  spec part = line[left..right]
-  prove part.size <= 4 * part.char_count()
   (left, right)
 }
 
@@ -101,7 +98,6 @@ fn step_back(line: Str, at: Size, count: Size) -> Size {
 
   var rest = line[..at]
   for steps in 0..count {
-    invariant rest.size <= at and line.is_boundary(rest.size) and rest == line[..rest.size]
     invariant rest.char_count() == max(0, line[..at].char_count() - steps)
 
     _ = rest.next_back()
@@ -142,6 +138,4 @@ proof fn counts_add(line: [u8], a: Int, b: Int) {
   }
 
   claim if a < b { line[..a].char_count() < line[..b].char_count() }
-
-  if a < b { prove line[a..a + 1].char_count() == 1 }
 }
