@@ -51,3 +51,10 @@ test "a finished registry can be shared in a Frozen" {
   readers = [frozen, frozen]
   expect readers.all(reader => reader.text(span) == "bc")
 }
+
+test "test code may copy a registry, if it says so" {
+  (sources, span) = registry_and_span()
+  var twin = copy sources
+  _ = twin.add("d", "more")
+  expect twin.text(span) == "bc" and twin.size() == 2 and sources.size() == 1
+}
