@@ -1,5 +1,5 @@
 # spans
-A Stet package for programs that read many texts and need a cheap way to remember where something came from. A `Registry` gives each text its own range of offsets, so a `Span` is just two integers. The registry turns a span back into its characters, its line and column, and the chain of inclusions or expansions behind it.
+A Stet package for programs that read many texts and need a cheap way to remember where something came from. A `Registry` gives each text its own range of offsets, so a `Span` is just two integers. The registry turns a span back into its characters, its line and column, and the chain of inclusions or expansions behind it. It can also explain an error with the lines that it points at.
 
 Add it to your project with `stet add PATH_TO_THIS_FOLDER local/spans`, and then:
 
@@ -22,7 +22,7 @@ fn main() {
 twice!:1:1: c + c
 main.src:2:9: twice!(c)
 ```
-demo/main.stet is a longer example: a configuration loader that shows which included file set each value. Build it with `stet build demo/main.stet -o tmp/demo`, and run tmp/demo.
+demo/main.stet is a longer example: a configuration loader that shows which included file set each value, and reports a bad line. Build it with `stet build demo/main.stet -o tmp/demo`, and run tmp/demo.
 
 ## Calls
 | Call | What it does |
@@ -35,11 +35,43 @@ demo/main.stet is a longer example: a configuration loader that shows which incl
 | `locate(span)` | Returns the `start` and `end`, each with a `line`, a `column` and a byte `offset` in the text. The end is just after the last character. |
 | `line(span, number)` | Returns the span of a line of that text, without its ending, or none if there's no such line. |
 | `origin(span)`, `origins(span)` | Return the span that included or expanded its text, or the whole chain from there outward. |
+| `report(notes, name, phrase)` | Returns a text that quotes and marks each note's span, and its origins. |
 | `size()` | Returns the number of texts. |
 
 A span has `size()` and `covers(other)`, and can be compared, sorted and used as a key. A call that's refused fails with a `spans.Error`, and changes nothing.
 
 Use a span only with the registry that issued it. Another registry fails with `:unknown_span` if the span doesn't fit any of its texts. But every registry starts at the same offset, so the span usually does fit, and you get the wrong text with no error.
+
+## Reports
+Give `report` a list of notes, each a span with a message, and two ways to put a label into words: its text's name, and a phrase for how that text came in.
+
+```stet
+import local/spans { Note, Registry }
+
+fn main() {
+  var sources = Registry<Text>.new()
+  file = sources.add("let a = 1\nlet b = twice!(c)\n", "main.src")
+  expansion = sources.add("c + c", "twice!", origin: sources.slice(file, 18, 27))
+  notes = [Note { span: sources.slice(expansion, 2, 3), message: "can't add these" }]
+  report = sources.report(notes, name: label => label, phrase: label => "{label} is expanded here")
+  Console.print(report.trim_suffix("\n"))  // Every row ends with an LF, and print adds its own.
+}
+```
+```text
+twice!:1:3: can't add these
+1 | c + c
+  |   ^
+main.src:2:9: twice! is expanded here
+2 | let b = twice!(c)
+  |         ^^^^^^^^^
+```
+- A text's origins are shown only after the first note that's in it.
+- A block quotes at most six lines, and 120 code points of each. At most eight origins get blocks. `...` shows where something is left out.
+- A tab is shown as four spaces. Other control characters, U+2028 to U+202E and U+2066 to U+2069 are shown like `<U+001B>`, in names, messages and phrases too.
+- The marks go by terminal cells, whatever the column unit, and cover all of a letter with its accents or a joined emoji. The widths are `unicode.display_width`'s, so they're off on a terminal that draws a joined emoji in pieces, or reorders right-to-left text.
+- An empty list gives an empty text. A list with an unknown span fails with `:unknown_span`, and names the first.
+
+NOTES.md has the finer rules.
 
 ## Sharing a registry
 `Registry` is a `unique type`, so the compiler refuses to copy one, or any value that holds one. A copy would give the same offsets to other texts, and the two would misread each other's spans. You can still move a registry, return it, store it in a record or a list, and lend it for reading or for adding.
@@ -70,7 +102,7 @@ Or the lexer can own the registry, as the demo's loader does. `Lexer { sources }
 
 Being unique has some limits:
 - A web page can't keep a registry in a var, and a constant can't hold one.
-- Stet lets test code write `copy sources`, though it never makes a copy there unasked. Treat such a copy as another registry.
+- Test code may write `copy sources`, though Stet never makes a copy there unasked. Treat such a copy as another registry.
 
 ## Lines and columns
 Both start at 1. To choose how they're counted, write for example `Registry<Text>.new(column_unit: :utf16, line_endings: :lf_crlf)`.
@@ -80,10 +112,10 @@ Both start at 1. To choose how they're counted, write for example `Registry<Text
 | `column_unit` | `:characters`, which are Unicode code points. A tab is one. | `:utf16` as in language servers, or `:bytes` |
 | `line_endings` | `:lf_crlf_cr`, where LF, CR LF and a lone CR each end a line | `:lf_crlf`, where a lone CR doesn't |
 
-A column isn't a cell on the screen, where a tab or a wide character takes several. To underline a span, measure its text with `unicode.display_width`, as the demo does.
+A column isn't a cell on the screen, where a tab or a wide character takes several. To underline a span, use `report`.
 
 ## Speed
-A span takes 16 bytes, and memory is the only limit on the texts. `add` takes time in proportion to the text. The lookups are binary searches, and a column costs no more on a very long line. `origins` also takes a step for each link. In test/scale.stet, a random lookup among a million texts or a million lines takes about half a microsecond.
+A span takes 16 bytes, and memory is the only limit on the texts. `add` takes time in proportion to the text. The lookups are binary searches, and a column costs no more on a very long line. `origins` also takes a step for each link. `report` takes those steps too, and time for what it writes, but a huge line, span or text costs it only lookups. In test/scale.stet, a random lookup among a million texts or a million lines takes about half a microsecond.
 
 ## What's proved
 - Every span that a registry issues is in exactly one of its texts, even an empty span at a text's end. Any stretch of whole characters can be given a span, which reads back those characters and that text's label.
@@ -95,8 +127,11 @@ A span takes 16 bytes, and memory is the only limit on the texts. `add` takes ti
 - `line` returns the line with that number, from its start up to its ending, and returns none only if the text has no such line.
 - `line` and `locate` agree. The line whose number `locate` gives always exists, and has the place on it at that column. Only the place between a CR and its LF is past the line's end. Every part of a line is located on that line.
 - Spans sort by the order in which their texts were added, then by start, and then by end.
+- A report is refused just if it has an unknown span, and is empty just if it has no notes. Later additions never change it.
+- A report has no control character but LF, whatever the texts, labels and messages hold. If it isn't empty it ends with one, and no row ends with a space.
+- Given a line and where the span's part of it starts, the 120 code points to quote are the right ones. Finding that part, and the rest of a report's layout, are only tested.
 - Which error each refused call gets, and the spans or offsets that it names. A refused `add` changes nothing.
-- No lookup panics, whatever span or numbers it's given. `add` would only if the texts, with one extra byte for each, totaled 2^56 bytes.
+- No lookup panics, whatever span or numbers it's given. `add` would only if the texts, with one extra byte for each, totaled 2^56 bytes. `report` doesn't count as a lookup here or below. Its own indexes and sums are proved safe, but not the library code or your functions that it calls.
 - No lookup but `origins` allocates memory, so none of those copies a text or builds an index. The compiler checks this one.
 
 Where the proofs stop:
@@ -106,10 +141,12 @@ Where the proofs stop:
 
 ## What's only tested
 - That lookups take logarithmic time. test/growth.stet times each one, and fails if it's over 12 times as slow among a million texts, lines or repeats on one line as among a thousand. That catches a scan, or even a square root, but can't tell a logarithm from something close to it.
+- That a huge line, span or text doesn't slow a report. test/growth.stet times it in the same way, also on a line that's all accents or all flags. test/proportion.stet times it on many notes and on a long chain.
+- What a report says: its blocks, headings, quoted lines and escapes, and that the marks are under the span. tests/report_model.tests compares it with a plain model, which has its own widths for a few kinds of character.
 - That `add` takes time in proportion to its text, and `origins` to its chain. test/proportion.stet fails if one large input takes over 12 times as long as small ones of the same total size, for each kind of line ending and for long lines. That catches quadratic growth, but may miss slower growth such as a square root for each step. test/scale.stet also runs both at a million.
-- That a registry can't be copied. The compiler enforces it, and test/no_copies.sh checks that it refuses 11 ways of copying, on a registry and on values that hold one. No proof says it, since each follows one registry as it grows.
+- That a program can't copy a registry. The compiler enforces it, and test/no_copies.sh checks that it refuses 11 ways of copying, on a registry and on values that hold one. No proof says it, since each follows one registry as it grows.
 - That the default options are the ones in the table above.
 - The demo.
 - The wording of each error's message, and that a position prints as `line:column`.
 
-tests/model.tests also compares all the calls with a plain model, on generated texts.
+tests/model.tests also compares all the other calls with a plain model, on generated texts.
