@@ -1,5 +1,5 @@
-// How wide a stretch of a text is, in a time that doesn't depend on its length. Counting along the
-// line would make it quadratic to locate every token of a minified file.
+// How wide a stretch of a text is, and where it reaches a given width, without counting along it.
+// That would make it quadratic to locate every token of a minified file.
 
 // What a column counts. A tab, a combining mark and a byte order mark each count as any other
 // character does.
@@ -46,6 +46,18 @@ pub fn Columns.width(self, text: [u8], start: Size, end: Size) -> Size {
   if end - start <= block_size { return count_width(text[start..end], @unit) }
   proof widths_add(text, start, end, @unit)
   @width_before(text, end) - @width_before(text, start)
+}
+
+// Returns the offset that's `units` past `start`, or `end` if that comes first. It's none if that
+// would be inside a character.
+pub fn Columns.advance(self, text: Str, start: Size, end: Size, units: Int) -> Size? {
+  require start <= end <= text.size, units >= 0
+  proved require @has_blocks_of(text)
+
+  // This is the last offset that isn't too far. Unless the unit is :bytes, all of a character's
+  // width is in its first byte, so the first offset that's far enough could be inside one.
+  at = start + (end - start).partition_point(n => @width(text, start, start + n + 1) <= units)
+  if at == end or (text.is_boundary(at) and @width(text, start, at) == units) { at } else { none }
 }
 
 fn Columns.width_before(self, text: [u8], at: Size) -> Size {
