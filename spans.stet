@@ -41,6 +41,15 @@ Position is Shown {
 // `end` is just after the span's last character, so for an empty span it equals `start`.
 pub data Location { start: Position, end: Position }
 
+// A place as an editor or another tool gives it, which the text needn't have.
+pub data LineColumn { line: Int, column: Int }
+
+pub LineColumn is Ordered
+
+LineColumn is Shown {
+  fn text(self) -> Text { "{@line}:{@column}" }
+}
+
 // What a report has to say about one span.
 pub data Note { span: Span, message: Text }
 
@@ -48,10 +57,13 @@ pub type ColumnUnit = columns.ColumnUnit
 pub type LineEndings = lines.LineEndings
 
 pub type Error =
-  | unknown_span(Span)           // This registry can't have issued the span.
-  | out_of_range(Int, Int)       // The two offsets are backward, or reach outside the span.
-  | inside_character(Int)        // The offset would cut a character in two.
+  | unknown_span(Span)  // This registry can't have issued the span.
+  | out_of_range(Int, Int)  // The two offsets are backward, or reach outside the span.
+  | inside_character(Int)  // The offset would cut a character in two.
   | different_texts(Span, Span)  // No span covers both, so they can't be joined.
+  | no_such_place(LineColumn)  // The text has no such line, or the column is below 1.
+  | splits_character(LineColumn)  // The column would cut a character in two.
+  | end_before_start(LineColumn, LineColumn)  // These are the start and the end, as given.
 
 Error is Shown {
   fn text(self) -> Text {
@@ -60,6 +72,9 @@ Error is Shown {
       :out_of_range(start, end) => "{start}..{end} isn't a range of bytes within the span"
       :inside_character(offset) => "byte {offset} of the span is inside a character"
       :different_texts(_, _) => "spans from different texts can't be joined"
+      :no_such_place(place) => "{place} isn't a line and column of the text"
+      :splits_character(place) => "{place} is inside a character"
+      :end_before_start(start, end) => "the end {end} is before the start {start}"
     }
   }
 }
@@ -281,6 +296,28 @@ fn Registry.position(self, i: Size, offset: Size) -> Position {
   proof lines.index_agrees(source.lines, source.text, @line_endings, offset, line)
   line_start = source.lines.start(line)
   Position { offset, line, column: source.columns.width(source.text, line_start, offset) + 1 }
+}
+
+// Returns the span from one line and column up to another. `span` only says which text is meant. A
+// column that's past the end of its line means that end, just before the line's ending.
+pub fn Registry.between(self, span: Span, start: LineColumn, end: LineColumn) -> Span fails Error {
+  i = @find(span)
+  start_offset = @offset_at(i, start)
+  end_offset = @offset_at(i, end)
+
+  // The offsets can't tell, since they're equal if both columns are past the line's end.
+  if end < start { fail :end_before_start(start, end) }
+  Span { start: @starts[i] + start_offset, end: @starts[i] + end_offset }
+}
+
+fn Registry.offset_at(self, i: Size, place: LineColumn) -> Size fails Error {
+  proved require i < @size()
+
+  source = @sources[i]
+  if not 1 <= place.line <= source.lines.count() or place.column < 1 { fail :no_such_place(place) }
+  (start, end) = source.lines.content(source.text, place.line)
+  source.columns.advance(source.text, start, end, place.column - 1)
+    else fail :splits_character(place)
 }
 
 // Returns a line of the span's text, without its ending, or none if there's no such line. A text

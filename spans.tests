@@ -57,6 +57,8 @@ test "a span that this registry can't have issued is refused" {
   expect registry.origins(foreign) fails :unknown_span(_)
   expect registry.locate(foreign) fails :unknown_span(_)
   expect registry.line(foreign, 1) fails :unknown_span(_)
+  top = LineColumn { line: 1, column: 1 }
+  expect registry.between(foreign, top, top) fails :unknown_span(_)
 }
 
 // This is the limit that README.md warns of.
