@@ -1,6 +1,6 @@
 // Compares the registry with a model that keeps a text's number in every span, and counts from the
 // top of the text for every position. It sees only what a user of the package would.
-import spans { ColumnUnit, LineEndings, Position, Registry, Span }
+import spans { ColumnUnit, LineColumn, LineEndings, Position, Registry, Span }
 
 table Piece | text: Str {
   letter    | "a"
@@ -96,6 +96,12 @@ fn check_span(registry: Registry<Int>, model: Model, issued: Issued) {
   expect registry.label(span) == text_number and registry.whole(span) == text.whole
   expect registry.locate(span).start == position_of(model, text.characters, start)
   expect registry.locate(span).end == position_of(model, text.characters, end)
+  if not (splits_crlf(text.characters, start) or splits_crlf(text.characters, end)) {
+    location = registry.locate(span)
+    for name in [span, text.whole] {
+      expect registry.between(name, line_column(location.start), line_column(location.end)) == span
+    }
+  }
 
   var chain = List<Span>(), link = text.origin
   while link is some(origin) {
@@ -106,25 +112,101 @@ fn check_span(registry: Registry<Int>, model: Model, issued: Issued) {
   expect registry.origins(span) == chain and registry.origin(span) == chain.first()
 }
 
+fn line_column(position: Position) -> LineColumn {
+  LineColumn { line: position.line, column: position.column }
+}
+
+fn splits_crlf(text: Str, offset: Int) -> Bool {
+  text[..offset].ends_with("\r") and text[offset..].starts_with("\n")
+}
+
 fn position_of(model: Model, text: Str, offset: Int) -> Position {
   // Between a CR and its LF, the ending hasn't finished, so the CR is one more column.
-  splits_crlf = text[..offset].ends_with("\r") and text[offset..].starts_with("\n")
-  before = if splits_crlf { "{text[..offset - 1]}?" } else { "{text[..offset]}" }
+  before = if splits_crlf(text, offset) { "{text[..offset - 1]}?" } else { "{text[..offset]}" }
   lines = lines_of(before, model.endings)
-  last = lines[lines.size - 1]
-  width = match model.unit {
-    :characters => last.char_list().size
-    :utf16 => last.to_utf16().size
-    :bytes => last.size
-  }
+  Position { offset, line: lines.size, column: units_in(lines[lines.size - 1], model.unit) + 1 }
+}
 
-  Position { offset, line: lines.size, column: width + 1 }
+fn units_in(text: Str, unit: ColumnUnit) -> Int {
+  match unit {
+    :characters => text.char_list().size
+    :utf16 => text.to_utf16().size
+    :bytes => text.size
+  }
 }
 
 fn lines_of(text: Str, endings: LineEndings) -> List<Text> {
   var plain = text.replace("\r\n", "\n")
   if endings == :lf_crlf_cr { plain = plain.replace("\r", "\n") }
   plain.split('\n').map(line => "{line}")
+}
+
+test "any lines and columns get the model's span or error" (
+  unit: ColumnUnit,
+  endings: LineEndings,
+  pieces: List<Piece>,
+  picks: List<(u8, u16)>,
+) {
+  text = pieces.map(piece => piece.text).join("")
+  var registry = Registry<Int>.new(unit, endings)
+  _ = registry.add("other\nlines", 0)
+  whole = registry.add(text, 1)
+
+  // These reach a little beyond the text on every side.
+  lines = lines_of(text, endings)
+  places = picks.map(((line_pick, column_pick)) => {
+    line = Int(line_pick) % (lines.size + 2)
+    width = units_in(lines.get(line - 1) else "", unit)
+    LineColumn { line, column: Int(column_pick) % (width + 5) }
+  })
+
+  for start in places {
+    for end in places {
+      (from, to) = offsets_between(text, unit, endings, start, end) catch error {
+        expect registry.between(whole, start, end) fails error
+        continue
+      }
+
+      expect registry.between(whole, start, end) == registry.slice(whole, from, to)
+    }
+  }
+}
+
+fn offsets_between(
+  text: Str,
+  unit: ColumnUnit,
+  endings: LineEndings,
+  start: LineColumn,
+  end: LineColumn,
+) -> (Int, Int) fails spans.Error {
+  offsets = (offset_of(text, unit, endings, start), offset_of(text, unit, endings, end))
+  if end.line < start.line or (end.line == start.line and end.column < start.column) {
+    fail :end_before_start(start, end)
+  }
+
+  offsets
+}
+
+// Walks down the lines, and then along the characters.
+fn offset_of(text: Str, unit: ColumnUnit, endings: LineEndings, place: LineColumn) -> Int
+    fails spans.Error {
+  lines = lines_of(text, endings)
+  if place.line < 1 or place.line > lines.size or place.column < 1 { fail :no_such_place(place) }
+
+  var offset = 0, column = 1
+  for line in lines[..place.line - 1] {
+    offset += line.size
+    offset += if text[offset..].starts_with("\r\n") { 2 } else { 1 }
+  }
+
+  for character in lines[place.line - 1].chars {
+    if column >= place.column { break }
+    offset += character.utf8_size()
+    column += units_in("{character}", unit)
+  }
+
+  if column > place.column { fail :splits_character(place) }
+  offset
 }
 
 test "spans can be sorted, and used as keys" {
