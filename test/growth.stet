@@ -1,6 +1,6 @@
 // Checks that every lookup takes logarithmic time, by timing it on a small registry and on large
 // ones. Only the ratio is judged, so the machine's speed doesn't matter.
-import spans { ColumnUnit, Note, Registry, Span }
+import spans { ColumnUnit, LineColumn, Note, Registry, Span }
 import tasks
 
 const small_size = 1000
@@ -45,6 +45,8 @@ type Lookup =
   | whole
   | locate
   | locate_whole
+  | between
+  | past_line_end
   | line
   | missing_line
   | origin
@@ -54,7 +56,15 @@ type Lookup =
   | report_whole
 
 // One copy of the piece, and what the registry should say about it.
-data Place { span: Span, whole: Span, label: Int, offset: Int, line: Int, origin: Span }
+data Place {
+  span: Span,
+  whole: Span,
+  label: Int,
+  offset: Int,
+  line: Int,
+  column: Int,
+  origin: Span,
+}
 
 // Every origin leads to `root`, which is a text of its own. `foreign` is beyond the last text.
 type Sample { registry: Registry<Int>, places: List<Place>, root: Span, foreign: Span }
@@ -81,7 +91,8 @@ fn Sample.new(shape: Shape, size: Size) -> Sample {
     (whole, origin) = texts[label]
     offset = piece % copies * shape.piece.size
     span = registry.slice(whole, offset, offset + shape.piece.size)
-    Place { span, whole, label, offset, line: if shape == :lines { piece + 1 } else { 1 }, origin }
+    line = if shape == :lines { piece + 1 } else { 1 }
+    Place { span, whole, label, offset, line, column: registry.locate(span).start.column, origin }
   })
 
   var other = Registry<Int>.new()
@@ -91,7 +102,7 @@ fn Sample.new(shape: Shape, size: Size) -> Sample {
 
 // Makes one lookup. Checking its answer also stops the compiler from leaving the call out.
 fn Sample.is_right(self, lookup: Lookup, place: Place) -> Bool {
-  Place { span, whole, label, offset, line, origin } = place
+  Place { span, whole, label, offset, line, column, origin } = place
   match lookup {
     :slice => @registry.slice(whole, offset, offset + span.size()) == span
     :join => @registry.join(span, whole) == whole
@@ -101,6 +112,8 @@ fn Sample.is_right(self, lookup: Lookup, place: Place) -> Bool {
     :whole => @registry.whole(span) == whole
     :locate => @registry.locate(span).start.line == line
     :locate_whole => @registry.locate(whole).end.offset == whole.size()
+    :between => @cursor(whole, LineColumn { line, column }).start == span.start
+    :past_line_end => @cursor(whole, LineColumn { line, column: Int.max_value() }).end > span.start
     :line => @registry.line(span, line)?.start == if line == 1 { whole.start } else { span.start }
     :missing_line => @registry.line(span, whole.size() + 2) is none
     :origin => @registry.origin(span) == origin
@@ -110,6 +123,8 @@ fn Sample.is_right(self, lookup: Lookup, place: Place) -> Bool {
     :report_whole => @report(whole).starts_with("{label}:1:1: wrong\n")
   }
 }
+
+fn Sample.cursor(self, span: Span, at: LineColumn) -> Span { @registry.between(span, at, at) }
 
 fn Sample.report(self, span: Span) -> Text {
   @registry.report([Note { span, message: "wrong" }], label => "{label}", _ => "included here")

@@ -1,10 +1,10 @@
 // Checks and times a million texts, a million lines, and a million characters on one line.
-import spans { Note, Registry, Span }
+import spans { LineColumn, Note, Registry, Span }
 import tasks
 
 const count = 1_000_000
 
-// All of this takes a second or two. A call that scanned the texts, the lines or a whole line would
+// All of this takes a few seconds. A call that scanned the texts, the lines or a whole line would
 // take many minutes. It's CPU time, so a busy machine doesn't use it up.
 const time_limit = 40s
 
@@ -37,7 +37,7 @@ fn many_texts() {
   })
 }
 
-// Locates the start of each copy of `piece` in a text that repeats it.
+// Locates the start of each copy of `piece` in a text that repeats it, and goes back again.
 fn one_text(name: Str, piece: Str, expected: fn(Int) -> (Int, Int)) {
   var registry = Registry<Int>.new(), wholes = List<Span>()
   text = piece.repeat(count)
@@ -48,6 +48,18 @@ fn one_text(name: Str, piece: Str, expected: fn(Int) -> (Int, Int)) {
       at = number * piece.size
       start = registry.locate(registry.slice(wholes[0], at, at + piece.size)).start
       if (start.line, start.column) != expected(number) { fail WrongAnswer { number } }
+    }
+  })
+
+  timed("go from lines and columns to a million spans in it", () => {
+    for n in 0..count {
+      number = scattered(n)
+      (line, column) = expected(number)
+      (end_line, end_column) = expected(number + 1)
+      end = LineColumn { line: end_line, column: end_column }
+      span = registry.between(wholes[0], LineColumn { line, column }, end)
+      at = number * piece.size
+      if span != registry.slice(wholes[0], at, at + piece.size) { fail WrongAnswer { number } }
     }
   })
 
