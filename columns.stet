@@ -37,6 +37,8 @@ pub fn Columns.width(self, text: [u8], start: Size, end: Size) -> Size {
   require @unit == :bytes or @widths.size == text.size / block_size
   proved require @has_blocks_of(text)
 
+  claim never panics
+  claim terminates
   claim every unit: ColumnUnit {
     if @describes(text, unit) { result == width_of(text[start..end], unit) }
   }
@@ -51,12 +53,35 @@ pub fn Columns.width(self, text: [u8], start: Size, end: Size) -> Size {
 // Returns the offset that's `units` past `start`, or `end` if that comes first. It's none if that
 // would be inside a character.
 pub fn Columns.advance(self, text: Str, start: Size, end: Size, units: Int) -> Size? {
-  require start <= end <= text.size, units >= 0
+  require start <= end, text.is_boundary(end), units >= 0
   proved require @has_blocks_of(text)
+
+  claim every unit: ColumnUnit {
+    if @describes(text, unit) and result is some(at) { stops_at(text, start, end, units, unit, at) }
+  }
+
+  claim every unit: ColumnUnit {
+    every at in start..=end {
+      if @describes(text, unit) and stops_at(text, start, end, units, unit, at) { result == at }
+    }
+  }
 
   // This is the last offset that isn't too far. Unless the unit is :bytes, all of a character's
   // width is in its first byte, so the first offset that's far enough could be inside one.
   at = start + (end - start).partition_point(n => @width(text, start, start + n + 1) <= units)
+  prove @width(text, start, at) returns _
+  prove at == end or @width(text, start, at + 1) returns _
+  prove @width(text, start, at) <= units
+  prove at == end or @width(text, start, at + 1) > units
+  prove every unit: ColumnUnit {
+    every other in start..=end {
+      if @describes(text, unit) and stops_at(text, start, end, units, unit, other) { other == at }
+    }
+  } by {
+    widths_grow(text, start, other, at, unit)
+    widths_grow(text, start, at + 1, other, unit)
+  }
+
   if at == end or (text.is_boundary(at) and @width(text, start, at) == units) { at } else { none }
 }
 
@@ -94,6 +119,20 @@ pub spec fn width_of(text: [u8], unit: ColumnUnit) -> Int {
   }
 }
 
+// Whether going `units` past `start`, but no further than `end`, stops between characters at `at`.
+pub spec fn stops_at(
+  text: [u8],
+  start: Int,
+  end: Int,
+  units: Int,
+  unit: ColumnUnit,
+  at: Int,
+) -> Bool {
+  if not (0 <= start <= at <= end and text.is_boundary(at)) { return false }
+  width = width_of(text[start..at], unit)
+  width == units or (width < units and at == end)
+}
+
 pub spec fn Columns.describes(self, text: [u8], unit: ColumnUnit) -> Bool {
   @has_blocks_of(text)
     and (@unit == unit or (@unit == :bytes and every byte in text { byte < 128 }))
@@ -110,6 +149,21 @@ proof fn widths_add(text: [u8], start: Int, end: Int, unit: ColumnUnit) {
 
   claim width_of(text[..start], unit) + width_of(text[start..end], unit)
     == width_of(text[..end], unit)
+}
+
+// A longer stretch is no narrower, and it's wider if it has another character.
+pub proof fn widths_grow(text: [u8], start: Int, a: Int, b: Int, unit: ColumnUnit) {
+  claim if 0 <= start <= a <= b <= text.size {
+    width_of(text[start..a], unit) + Int(a < b and text.is_boundary(a))
+      <= width_of(text[start..b], unit)
+  }
+
+  if 0 <= start <= a < b <= text.size {
+    widths_add(text, start, a, unit)
+    widths_add(text, start, b, unit)
+    widths_add(text, a, a + 1, unit)
+    widths_add(text, a + 1, b, unit)
+  }
 }
 
 proof fn counts_characters(text: [u8]) {

@@ -129,3 +129,16 @@ pub proof fn index_agrees(lines: Lines, text: [u8], endings: LineEndings, at: In
   claim line_of(text, at, endings) == number
   claim line_start_of(text, at, endings) == lines.start(number)
 }
+
+// A later offset is on a later line, or else on the same one.
+pub proof fn lines_grow(text: [u8], endings: LineEndings, a: Int, b: Int) {
+  decreases max(b - a, 0)
+
+  claim if 0 <= a <= b {
+    line_of(text, a, endings) < line_of(text, b, endings)
+      or (line_of(text, a, endings) == line_of(text, b, endings)
+        and line_start_of(text, a, endings) == line_start_of(text, b, endings))
+  }
+
+  if 0 <= a < b { lines_grow(text, endings, a, b - 1) }
+}

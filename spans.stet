@@ -7,7 +7,7 @@ pub module
 
 must only panic explicitly
 
-part proofs/reports
+part proofs/places, proofs/reports
 
 import ./columns { Columns, width_of }
 import ./lines { Lines, line_of, line_start_of }
@@ -301,23 +301,60 @@ fn Registry.position(self, i: Size, offset: Size) -> Position {
 // Returns the span from one line and column up to another. `span` only says which text is meant. A
 // column that's past the end of its line means that end, just before the line's ending.
 pub fn Registry.between(self, span: Span, start: LineColumn, end: LineColumn) -> Span fails Error {
+  claim never panics
+  claim never allocates
+  claim if not @knows(span) { fails :unknown_span(span) }
+  claim every i in 0..@size() {
+    if @holds(i, span) {
+      if not @is_in_range(i, start) {
+        fails :no_such_place(start)
+      } else if not @has_place(i, start) {
+        fails :splits_character(start)
+      } else if not @is_in_range(i, end) {
+        fails :no_such_place(end)
+      } else if not @has_place(i, end) {
+        fails :splits_character(end)
+      } else if (end.line, end.column) < (start.line, start.column) {
+        fails :end_before_start(start, end)
+      } else {
+        succeeds
+      }
+    }
+  }
+
+  claim every i in 0..@size() {
+    if succeeds and @holds(i, span) {
+      @holds(i, result) and @is_place(i, result.start, start) and @is_place(i, result.end, end)
+    }
+  }
+
   i = @find(span)
   start_offset = @offset_at(i, start)
   end_offset = @offset_at(i, end)
 
   // The offsets can't tell, since they're equal if both columns are past the line's end.
   if end < start { fail :end_before_start(start, end) }
-  Span { start: @starts[i] + start_offset, end: @starts[i] + end_offset }
+  proof @places_are_in_order(i, start_offset, start, end_offset, end)
+  Span { start: start_offset, end: end_offset }
 }
 
+// Returns the registry's offset for a place in text number i.
 fn Registry.offset_at(self, i: Size, place: LineColumn) -> Size fails Error {
   proved require i < @size()
+
+  claim if not @is_in_range(i, place) { fails :no_such_place(place) }
+  claim if fails and @is_in_range(i, place) { fails :splits_character(place) }
+  claim if succeeds { @is_place(i, result, place) }
+  claim every offset: Int {
+    if @is_place(i, offset, place) { succeeds and result == offset }
+  }
 
   source = @sources[i]
   if not 1 <= place.line <= source.lines.count() or place.column < 1 { fail :no_such_place(place) }
   (start, end) = source.lines.content(source.text, place.line)
-  source.columns.advance(source.text, start, end, place.column - 1)
+  at = source.columns.advance(source.text, start, end, place.column - 1)
     else fail :splits_character(place)
+  @starts[i] + at
 }
 
 // Returns a line of the span's text, without its ending, or none if there's no such line. A text
@@ -493,6 +530,41 @@ pub spec fn Registry.is_position(self, i: Int, offset: Int, position: Position) 
     and position.line == line_of(text, at, @line_endings)
     and position.column
       == 1 + width_of(text[line_start_of(text, at, @line_endings)..at], @column_unit)
+}
+
+// Whether a caller's `place` means this offset of the registry, counting from the top of text
+// number i. It's never inside a character or a line's ending, and it only has a lower column than
+// the one asked for if the line ends there.
+pub spec fn Registry.is_place(self, i: Int, offset: Int, place: LineColumn) -> Bool {
+  require 0 <= i < @sources.size
+
+  text = @sources[i].text.bytes
+  at = offset - @starts[i]
+  if not text.is_boundary(at) or @splits_crlf(i, offset) { return false }
+  column = 1 + width_of(text[line_start_of(text, at, @line_endings)..at], @column_unit)
+  ends_line = at == text.size or lines.ending_size(text, at, @line_endings) > 0
+  place.line == line_of(text, at, @line_endings)
+    and (place.column == column or (place.column > column and ends_line))
+}
+
+pub spec fn Registry.has_place(self, i: Int, place: LineColumn) -> Bool {
+  require 0 <= i < @sources.size
+
+  any offset: Int { @is_place(i, offset, place) }
+}
+
+pub spec fn Registry.is_in_range(self, i: Int, place: LineColumn) -> Bool {
+  require 0 <= i < @sources.size
+
+  1 <= place.line <= @line_count(i) and place.column >= 1
+}
+
+pub spec fn Registry.splits_crlf(self, i: Int, offset: Int) -> Bool {
+  require 0 <= i < @sources.size
+
+  text = @sources[i].text.bytes
+  at = offset - @starts[i]
+  text.get(at - 1) == '\r' and text.get(at) == '\n'
 }
 
 // Whether `line` is the line with this number in text number i, without its ending.
