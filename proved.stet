@@ -1,6 +1,6 @@
 // Laws about several calls. This file is only here for its proofs, and users can't import it.
 import ./columns
-import ./spans { Note, Registry, Span }
+import ./spans { LineColumn, Note, Registry, Span }
 
 pub data Addition { text: Text, label: Int, origin: Span? }
 
@@ -76,6 +76,24 @@ pub proof fn joins_never_change(before: Registry<Int>, after: Registry<Int>, a: 
     after.join(a, b) == joined
   } else {
     after.join(a, b) fails :different_texts(a, b)
+  }
+}
+
+pub proof fn places_never_change(
+  before: Registry<Int>,
+  after: Registry<Int>,
+  span: Span,
+  start: LineColumn,
+  end: LineColumn,
+) {
+  require after.extends(before), before.knows(span)
+
+  claim if before.between(span, start, end) returns found {
+    after.between(span, start, end) == found
+  }
+
+  claim every error: spans.Error {
+    if before.between(span, start, end) fails error { after.between(span, start, end) fails error }
   }
 }
 
@@ -171,6 +189,67 @@ pub proof fn columns_are_stds_counts(registry: Registry<Int>, i: Int, n: Int, be
   line_is_located_on_itself(registry, before, n, before)
   located_line_has_the_place(registry, i, before)
   columns.utf16_width_is_the_encoders(registry.text(before))
+}
+
+pub proof fn between_undoes_locate(registry: Registry<Int>, i: Int, span: Span, name: Span) {
+  require registry.holds(i, span), registry.holds(i, name)
+  require not registry.splits_crlf(i, span.start), not registry.splits_crlf(i, span.end)
+
+  spec location = registry.locate(span)
+  spec start = LineColumn { line: location.start.line, column: location.start.column }
+  spec end = LineColumn { line: location.end.line, column: location.end.column }
+
+  claim registry.between(name, start, end) == span
+
+  located_line_has_the_place(registry, i, span)
+  prove registry.is_in_range(i, start) and registry.is_in_range(i, end)
+  prove registry.is_place(i, span.start, start) and registry.is_place(i, span.end, end)
+  if end < start {
+    registry.places_are_in_order(i, span.end, end, span.start, start)
+  }
+
+  prove start <= end
+  if registry.between(name, start, end) returns found {
+    registry.places_are_in_order(i, span.start, start, found.start, start)
+    registry.places_are_in_order(i, found.start, start, span.start, start)
+    registry.places_are_in_order(i, span.end, end, found.end, end)
+    registry.places_are_in_order(i, found.end, end, span.end, end)
+  }
+}
+
+pub proof fn any_span_names_its_text(
+  registry: Registry<Int>,
+  i: Int,
+  a: Span,
+  b: Span,
+  start: LineColumn,
+  end: LineColumn,
+) {
+  require registry.holds(i, a), registry.holds(i, b)
+
+  claim if registry.between(a, start, end) returns found {
+    registry.between(b, start, end) == found
+  }
+
+  claim every error: spans.Error {
+    if registry.between(a, start, end) fails error { registry.between(b, start, end) fails error }
+  }
+}
+
+// Selecting from column 1 to the line's end or beyond is never refused, and takes none of its
+// ending.
+pub proof fn a_far_column_selects_the_line(
+  registry: Registry<Int>,
+  span: Span,
+  n: Int,
+  column: Int,
+) {
+  require registry.knows(span)
+
+  claim if registry.line(span, n) is some(line) and column >= registry.locate(line).end.column {
+    registry.between(span, LineColumn { line: n, column: 1 }, LineColumn { line: n, column })
+      == line
+  }
 }
 
 pub proof fn spans_sort_by_text_then_start_then_end(

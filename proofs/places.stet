@@ -2,7 +2,7 @@
 // it was given.
 part of spans
 
-proof fn Registry.places_are_in_order(
+internal proof fn Registry.places_are_in_order(
   self,
   i: Int,
   from: Int,
