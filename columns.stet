@@ -157,13 +157,6 @@ pub proof fn widths_grow(text: [u8], start: Int, a: Int, b: Int, unit: ColumnUni
     width_of(text[start..a], unit) + Int(a < b and text.is_boundary(a))
       <= width_of(text[start..b], unit)
   }
-
-  if 0 <= start <= a < b <= text.size {
-    widths_add(text, start, a, unit)
-    widths_add(text, start, b, unit)
-    widths_add(text, a, a + 1, unit)
-    widths_add(text, a + 1, b, unit)
-  }
 }
 
 proof fn counts_characters(text: [u8]) {

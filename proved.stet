@@ -201,20 +201,12 @@ pub proof fn between_undoes_locate(registry: Registry<Int>, i: Int, span: Span, 
 
   claim registry.between(name, start, end) == span
 
-  located_line_has_the_place(registry, i, span)
-  prove registry.is_in_range(i, start) and registry.is_in_range(i, end)
   prove registry.is_place(i, span.start, start) and registry.is_place(i, span.end, end)
   if end < start {
     registry.places_are_in_order(i, span.end, end, span.start, start)
   }
 
   prove start <= end
-  if registry.between(name, start, end) returns found {
-    registry.places_are_in_order(i, span.start, start, found.start, start)
-    registry.places_are_in_order(i, found.start, start, span.start, start)
-    registry.places_are_in_order(i, span.end, end, found.end, end)
-    registry.places_are_in_order(i, found.end, end, span.end, end)
-  }
 }
 
 pub proof fn any_span_names_its_text(

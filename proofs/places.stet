@@ -1,7 +1,28 @@
-// Shows that `between` never makes a span that's backward, though it only compares the numbers that
-// it was given.
+// The steps for the claims of `between`.
 part of spans
 
+// Counting from the top finds no place that going along its line from `start` to `end` would miss.
+proof fn Registry.places_are_on_their_line(self, i: Int, place: LineColumn, start: Int, end: Int) {
+  require 0 <= i < @size(), lines.is_line(@sources[i].text, place.line, start, end, @line_endings)
+
+  spec text = @sources[i].text.bytes
+
+  claim every offset: Int {
+    if @is_place(i, offset, place) {
+      columns.stops_at(text, start, end, place.column - 1, @column_unit, offset - @starts[i])
+    }
+  } by {
+    at = offset - @starts[i]
+    lines.lines_grow(text, @line_endings, at, start)
+    lines.lines_grow(text, @line_endings, start, at)
+    prove line_start_of(text, at, @line_endings) == start
+    lines.lines_grow(text, @line_endings, start, end)
+    lines.lines_grow(text, @line_endings, end + lines.ending_size(text, end, @line_endings), at)
+    prove at <= end
+  }
+}
+
+// `between` only compares the numbers that it was given, and yet its span is never backward.
 internal proof fn Registry.places_are_in_order(
   self,
   i: Int,
@@ -14,11 +35,12 @@ internal proof fn Registry.places_are_in_order(
 
   claim from <= to
 
-  // If `to` came first, it would be on the same line at a lower column. It would then be that
-  // line's end, and no place on a line is after that.
+  // If `to` came first, it would be on the same line at a lower column.
   text = @sources[i].text.bytes
   (a, b) = (to - @starts[i], from - @starts[i])
   lines.lines_grow(text, @line_endings, a, b)
   columns.widths_grow(text, line_start_of(text, a, @line_endings), a, b, @column_unit)
+
+  // It would then be that line's end, and no place on a line is after that.
   lines.lines_grow(text, @line_endings, a + lines.ending_size(text, a, @line_endings), b)
 }
