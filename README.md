@@ -33,6 +33,7 @@ demo/main.stet is a longer example: a configuration loader that shows which incl
 | `text(span)`, `label(span)` | Return the span's characters and its text's label, without copying. |
 | `whole(span)` | Returns the span of the whole text, which identifies that text. |
 | `locate(span)` | Returns the `start` and `end`, each with a `line`, a `column` and a byte `offset` in the text. The end is just after the last character. |
+| `between(span, start, end)` | Returns the span from one line and column of that text up to another. |
 | `line(span, number)` | Returns the span of a line of that text, without its ending, or none if there's no such line. |
 | `origin(span)`, `origins(span)` | Return the span that included or expanded its text, or the whole chain from there outward. |
 | `report(notes, name, phrase)` | Returns a text that quotes and marks each note's span, and its origins. |
@@ -114,18 +115,42 @@ Both start at 1. To choose how they're counted, write for example `Registry<Text
 
 A column isn't a cell on the screen, where a tab or a wide character takes several. To underline a span, use `report`.
 
+`between` goes the other way from `locate`, as for an editor's selection or another tool's warning. Its first argument is any span of the text, and only says which text is meant.
+
+```stet
+import local/spans { LineColumn, Registry }
+
+fn main() {
+  var sources = Registry<Text>.new()
+  file = sources.add("let a = 1\nlet b = twice!(c)\n", "main.src")
+  start = LineColumn { line: 2, column: 9 }
+  selection = sources.between(file, start, LineColumn { line: 2, column: 99 })
+  Console.print(sources.text(selection))
+}
+```
+```text
+twice!(c)
+```
+A column past the end of its line means that end, just before the line's ending. If both places are the same, the span is empty. A call that's refused gets the first of these errors:
+1. `:unknown_span`.
+2. For the start and then the end, `:no_such_place` if the text has no such line or the column is below 1, or `:splits_character` if a column in bytes or UTF-16 units is inside a code point.
+3. `:end_before_start`, which goes by the numbers as given, even if both columns are past the line's end.
+
 ## Speed
-A span takes 16 bytes, and memory is the only limit on the texts. `add` takes time in proportion to the text. The lookups are binary searches, and a column costs no more on a very long line. `origins` also takes a step for each link. `report` takes those steps too, and time for what it writes, but a huge line, span or text costs it only lookups. In test/scale.stet, a random lookup among a million texts or a million lines takes about half a microsecond.
+A span takes 16 bytes, and memory is the only limit on the texts. `add` takes time in proportion to the text. The lookups are binary searches, and a column costs no more on a very long line. `origins` also takes a step for each link. `report` takes those steps too, and time for what it writes, but a huge line, span or text costs it only lookups. In test/scale.stet, a random lookup among a million texts or a million lines takes about half a microsecond, and `between` takes two or three on a line of 10 MB.
 
 ## What's proved
 - Every span that a registry issues is in exactly one of its texts, even an empty span at a text's end. Any stretch of whole characters can be given a span, which reads back those characters and that text's label.
-- Later additions never change a span's characters, label, whole text, location, lines or origins, or what slicing or joining it gives. No method of a registry changes or removes a text.
+- Later additions never change a span's characters, label, whole text, location, lines or origins, or what slicing it, joining it or passing it to `between` gives. No method of a registry changes or removes a text.
 - Two spans of one text can always be joined. The result is the smallest span that covers both, in either order. Spans of different texts are refused.
 - `origins` follows exactly the origins that were given to `add`, and always ends.
 - `locate` gives the line and column that counting from the top of the text would.
 - A column is one more than std's count of what its line has before it, in code points, UTF-16 units or bytes.
 - `line` returns the line with that number, from its start up to its ending, and returns none only if the text has no such line.
 - `line` and `locate` agree. The line whose number `locate` gives always exists, and has the place on it at that column. Only the place between a CR and its LF is past the line's end. Every part of a line is located on that line.
+- `between` gives the places that counting from the top of the text would, or the line's end for a column past it. It never cuts a character or a CR LF, and is refused in just the cases listed above, in that order.
+- Handing `between` the lines and columns that `locate` gave for a span gives that same span, unless it starts or ends between a CR and its LF.
+- `between` gives the same span, or the same error, whichever of the text's spans names it.
 - Spans sort by the order in which their texts were added, then by start, and then by end.
 - A report is refused just if it has an unknown span, and is empty just if it has no notes. Later additions never change it.
 - A report has no control character but LF, whatever the texts, labels and messages hold. If it isn't empty it ends with one, and no row ends with a space.
