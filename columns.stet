@@ -51,9 +51,10 @@ pub fn Columns.width(self, text: [u8], start: Size, end: Size) -> Size {
 }
 
 // Returns the offset that's `units` past `start`, or `end` if that comes first. It's none if that
-// would be inside a character.
+// would be inside a character. `text` is the one that was indexed.
 pub fn Columns.advance(self, text: Str, start: Size, end: Size, units: Int) -> Size? {
   require start <= end, text.is_boundary(end), units >= 0
+  require @unit == :bytes or @widths.size == text.size / block_size
   proved require @has_blocks_of(text)
 
   claim every unit: ColumnUnit {
