@@ -353,7 +353,7 @@ fn Registry.offset_at(self, i: Size, place: LineColumn) -> Size fails Error {
   if not 1 <= place.line <= source.lines.count() or place.column < 1 { fail :no_such_place(place) }
   (start, end) = source.lines.content(source.text, place.line)
 
-  // Without this step, the last claim is only proved by a long search.
+  // Without this step, the last two claims are only proved by a long search.
   proof @places_are_on_their_line(i, place, start, end)
   at = source.columns.advance(source.text, start, end, place.column - 1)
     else fail :splits_character(place)

@@ -1,7 +1,7 @@
 // The steps for the claims of `between`.
 part of spans
 
-// Counting from the top finds no place that going along its line from `start` to `end` would miss.
+// Counting from the top finds the same place as going along its line from `start` to `end`.
 proof fn Registry.places_are_on_their_line(self, i: Int, place: LineColumn, start: Int, end: Int) {
   require 0 <= i < @size(), lines.is_line(@sources[i].text, place.line, start, end, @line_endings)
 
@@ -19,6 +19,17 @@ proof fn Registry.places_are_on_their_line(self, i: Int, place: LineColumn, star
     lines.lines_grow(text, @line_endings, start, end)
     lines.lines_grow(text, @line_endings, end + lines.ending_size(text, end, @line_endings), at)
     prove at <= end
+  }
+
+  claim every at: Int {
+    if columns.stops_at(text, start, end, place.column - 1, @column_unit, at) {
+      @is_place(i, @starts[i] + at, place)
+    }
+  } by {
+    lines.lines_grow(text, @line_endings, start, at)
+    prove not @splits_crlf(i, @starts[i] + at)
+    lines.line_goes_on(text, @line_endings, start, at)
+    prove line_start_of(text, at, @line_endings) == start
   }
 }
 
