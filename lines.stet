@@ -142,12 +142,3 @@ pub proof fn lines_grow(text: [u8], endings: LineEndings, a: Int, b: Int) {
 
   if 0 <= a < b { lines_grow(text, endings, a, b - 1) }
 }
-
-pub proof fn line_goes_on(text: [u8], endings: LineEndings, a: Int, b: Int) {
-  require 0 <= a <= b, every at in a..b { ending_size(text, at, endings) == 0 }
-  decreases b - a
-
-  claim line_of(text, a, endings) == line_of(text, b, endings)
-
-  if a < b { line_goes_on(text, endings, a, b - 1) }
-}

@@ -205,8 +205,6 @@ pub proof fn between_undoes_locate(registry: Registry<Int>, i: Int, span: Span, 
   if end < start {
     registry.places_are_in_order(i, span.end, end, span.start, start)
   }
-
-  prove start <= end
 }
 
 pub proof fn any_span_names_its_text(

@@ -12,13 +12,7 @@ proof fn Registry.places_are_on_their_line(self, i: Int, place: LineColumn, star
       columns.stops_at(text, start, end, place.column - 1, @column_unit, offset - @starts[i])
     }
   } by {
-    at = offset - @starts[i]
-    lines.lines_grow(text, @line_endings, at, start)
-    lines.lines_grow(text, @line_endings, start, at)
-    prove line_start_of(text, at, @line_endings) == start
-    lines.lines_grow(text, @line_endings, start, end)
-    lines.lines_grow(text, @line_endings, end + lines.ending_size(text, end, @line_endings), at)
-    prove at <= end
+    lines.lines_grow(text, @line_endings, start, offset - @starts[i])
   }
 
   claim every at: Int {
@@ -27,9 +21,6 @@ proof fn Registry.places_are_on_their_line(self, i: Int, place: LineColumn, star
     }
   } by {
     lines.lines_grow(text, @line_endings, start, at)
-    prove not @splits_crlf(i, @starts[i] + at)
-    lines.line_goes_on(text, @line_endings, start, at)
-    prove line_start_of(text, at, @line_endings) == start
   }
 }
 
@@ -46,9 +37,10 @@ internal proof fn Registry.places_are_in_order(
 
   claim from <= to
 
-  // If `to` came first, it would be on the same line at a lower column.
   text = @sources[i].text.bytes
   (a, b) = (to - @starts[i], from - @starts[i])
+
+  // If `to` came first, it would be on the same line at a lower column.
   lines.lines_grow(text, @line_endings, a, b)
   columns.widths_grow(text, line_start_of(text, a, @line_endings), a, b, @column_unit)
 
