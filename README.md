@@ -140,24 +140,31 @@ A column past the end of its line means that end, just before the line's ending.
 A span takes 16 bytes, and memory is the only limit on the texts. `add` takes time in proportion to the text. The lookups are binary searches, and a column costs no more on a very long line. `origins` also takes a step for each link. `report` takes those steps too, and time for what it writes, but a huge line, span or text costs it only lookups. In test/scale.stet, a random lookup among a million texts or a million lines takes about half a microsecond, and `between` takes two or three on a line of 10 MB.
 
 ## What's proved
+Spans and origins:
 - Every span that a registry issues is in exactly one of its texts, even an empty span at a text's end. Any stretch of whole characters can be given a span, which reads back those characters and that text's label.
 - Later additions never change a span's characters, label, whole text, location, lines or origins, or what slicing it, joining it or passing it to `between` gives. No method of a registry changes or removes a text.
 - Two spans of one text can always be joined. The result is the smallest span that covers both, in either order. Spans of different texts are refused.
 - `origins` follows exactly the origins that were given to `add`, and always ends.
-- `locate` gives the line and column that counting from the top of the text would.
-- A column is one more than std's count of what its line has before it, in code points, UTF-16 units or bytes.
+- Spans sort by the order in which their texts were added, then by start, and then by end.
+
+Lines and columns:
+- `locate` gives the line and column that counting from the top of the text would. A column is one more than the number of code points, UTF-16 units or bytes before it on its line.
 - `line` returns the line with that number, from its start up to its ending, and returns none only if the text has no such line.
-- `line` and `locate` agree. The line whose number `locate` gives always exists, and has the place on it at that column. Only the place between a CR and its LF is past the line's end. Every part of a line is located on that line.
-- `between` gives the places that counting from the top of the text would, or the line's end for a column past it. It never cuts a character or a CR LF, and is refused in just the cases listed above, in that order.
+- `line` and `locate` agree. If `locate` gives a line and a column, `line` returns that line, and the place is on it at that column, or else between the CR and LF that end it. Every part of a line is located on that line.
+- `between` gives the places that counting from the top of the text would, or the line's end for a column past it. It never cuts a character or a CR LF. It's refused in just the cases under "Lines and columns" above, in that order.
 - Handing `between` the lines and columns that `locate` gave for a span gives that same span, unless it starts or ends between a CR and its LF.
 - `between` gives the same span, or the same error, whichever of the text's spans names it.
-- Spans sort by the order in which their texts were added, then by start, and then by end.
-- A report is refused just if it has an unknown span, and is empty just if it has no notes. Later additions never change it.
-- A report has no control character but LF, whatever the texts, labels and messages hold. If it isn't empty it ends with one, and no row ends with a space.
-- Given a line and where the span's part of it starts, the 120 code points to quote are the right ones. Finding that part, and the rest of a report's layout, are only tested.
-- Which error each refused call gets, and the spans or offsets that it names. A refused `add` changes nothing.
-- No lookup panics, whatever span or numbers it's given. `add` would only if the texts, with one extra byte for each, totaled 2^56 bytes. `report` doesn't count as a lookup here or below. Its own indexes and sums are proved safe, but not the library code or your functions that it calls.
-- No lookup but `origins` allocates memory, so none of those copies a text or builds an index. The compiler checks this one.
+
+Reports:
+- A report is refused exactly when one of its spans is unknown, and is empty exactly when it has no notes. Later additions never change it.
+- Whatever the texts, labels and messages hold, a report has no control character (U+0000 to U+001F, or U+007F to U+009F) but LF. That it also escapes the Unicode characters that break or reorder a line (U+2028 to U+202E, and U+2066 to U+2069) is only tested.
+- Every row ends with an LF, and has no space just before it.
+- A long line is cut to the right 120 code points, once the span's place on it has been found. Finding that place, and the rest of a report's layout, are only tested.
+
+Errors and panics:
+- A refused call gets the right error, naming the right spans, offsets or places. A refused `add` changes nothing.
+- No registry call that takes a span can panic, whatever span or numbers it's given, apart from `add` and `report`. `add` would only if the texts, with one extra byte for each, totaled 2^56 bytes. `report`'s own indexes and sums are proved safe, but not the library code or your functions that it calls.
+- No registry call that takes a span allocates memory, apart from `add`, `origins` and `report`. So a lookup never copies a text or builds an index. The compiler checks this one.
 
 Where the proofs stop:
 - They're checked for labels of Int. The package never looks inside a label.
