@@ -1,7 +1,7 @@
 # Notes
 
 ## Open questions about the spec
-- What should a column inside a character mean, when going from lines and columns to a span? That's one between the two UTF-16 units of an emoji, or among the bytes of an "é". The ticket doesn't say, and rule 1 forbids a span that cuts a character. For now it's refused as a bad start or end, naming that line and column, just as `slice` refuses such an offset. It could instead move to an edge of the character, but that would hide a caller's counting in the wrong unit.
+None.
 
 ## Rules that must always hold
 1. A span that I was given belongs to exactly one text, and reads back the characters that it was made from, even if it's empty and at the text's end.
@@ -12,7 +12,7 @@
 6. Finding a span's text and line takes logarithmic time. So does going from lines and columns to a span, even on one huge line.
 7. In a program that makes only one registry, every span reads back the characters and label that it was made from.
 8. A program can't copy a registry, by accident or on purpose, and nor can it copy a value that holds one. It can still be moved, returned, stored in a record or a list, and lent for reading or for adding.
-9. On a terminal, a report's marks stand under exactly the quoted characters that belong to the span, apart from the single mark of a line that would have none.
+9. On a terminal that uses `unicode.display_width`'s widths, a report's marks stand under exactly the quoted characters that belong to the span, apart from the single mark of a line that would have none.
 10. Whatever the texts, labels and messages hold, a report has no control character but the LF that ends each row.
 11. Any spans that the registry issued can be reported, and adding more texts never changes their report.
 12. A huge line, span or text costs a report nothing beyond logarithmic lookups. It may take a step for each origin.
@@ -30,6 +30,7 @@
 - An empty span counts in a join, so the result reaches as far as its position.
 - A call that's wrong in several ways gets the first error that applies: an unknown span (in a join or a report, the first one), a range that's backward or outside the span, a start inside a character, and then an end inside one.
 - In going from lines and columns to a span, column N is N − 1 of the registry's units from its line's start. One that's past the line's end, however far, means just before its ending. A line that the text doesn't have, or a column below 1, is refused, naming that line and column.
+- A column inside a character is refused too, naming that line and column. That's one between the two UTF-16 units of an emoji, or among the bytes of an "é".
 - That call refuses an end that's before its start, naming both. It goes by the numbers as given, even if both columns are past the line's end. Its errors come in this order: an unknown span, a bad start, a bad end, and an end before the start.
 - Spans sort by the order in which their texts were added, then by start, and then by end.
 - Test code may copy a registry, by writing `copy`. Refusing that would also keep a finished registry from being shared in a `Frozen`.
