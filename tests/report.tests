@@ -74,6 +74,36 @@ test "a message is escaped too, and no row ends with a space" {
   expect report_in("", 0, 0, "") == rows(["f:1:1:", "1 |", "  | ^"])
 }
 
+test "a stray invisible character is shown, in the span or outside it" {
+  expect report_in("let a\u{200b}b = 1", 5, 8, "stray")
+    == rows(["f:1:6: stray", "1 | let a<U+200B>b = 1", "  |      ^^^^^^^^"])
+  expect report_in("let a\u{200b}b = 1", 8, 9, "next")
+    == rows(["f:1:7: next", "1 | let a<U+200B>b = 1", "  |              ^"])
+}
+
+test "a byte order mark is shown even at a text's start, and still reads back" {
+  var sources = Registry<Text>.new()
+  file = sources.add("\u{feff}port = 80", "f")
+  expect report_of(sources, [(sources.slice(file, 10, 12), "bad")])
+    == rows(["f:1:9: bad", "1 | <U+FEFF>port = 80", "  |                ^^"])
+  expect sources.text(file) == "\u{feff}port = 80"
+}
+
+test "invisible characters are shown in names and messages too" {
+  var sources = Registry<Text>.new()
+  file = sources.add("\u{ad}\u{61c}\u{180e}\u{200f}\u{2060}\u{206f}x", "f\u{200e}")
+  expect report_of(sources, [(sources.slice(file, 16, 17), "no a\u{200b}b")]) == rows([
+    "f<U+200E>:1:7: no a<U+200B>b",
+    "1 | <U+00AD><U+061C><U+180E><U+200F><U+2060><U+206F>x",
+    "  |                                                 ^",
+  ])
+}
+
+test "the joiners that words and emoji need aren't escaped" {
+  text = "a\u{200c}b\u{1f469}\u{200d}\u{1f4bb}x"
+  expect report_in(text, 16, 17, "here") == rows(["f:1:7: here", "1 | {text}", "  |     ^"])
+}
+
 test "a long line is cut around the span" {
   text = "a".repeat(5000) + "BAD" + "z".repeat(5000)
   expect report_in(text, 5000, 5003, "here") == rows([
