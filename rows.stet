@@ -17,11 +17,11 @@ pub fn written(rows: [Text]) -> Text {
 
 // Replaces each character that would move the cursor, send a command or reorder the row.
 pub fn shown(text: Str) -> Text {
-  claim every at in 0..result.size { not is_control_at(result, at) }
+  claim every at in 0..result.size { not needs_escape_at(result, at) }
 
   var output = ""
   for char in text.chars {
-    invariant every at in 0..output.size { not is_control_at(output, at) }
+    invariant every at in 0..output.size { not needs_escape_at(output, at) }
 
     match Int(char) {
       0x09 => output.add("    ")
@@ -35,19 +35,21 @@ pub fn shown(text: Str) -> Text {
   output
 }
 
-// Whether the UTF-8 at this offset is one of U+0000 to U+001F, or U+007F to U+009F.
-pub spec fn is_control_at(text: [u8], at: Int) -> Bool {
+// Whether the UTF-8 at this offset is a character that a report mustn't pass on. That's a control
+// character, one that breaks or reorders a line, or one of the invisible ones that README.md lists.
+pub spec fn needs_escape_at(text: [u8], at: Int) -> Bool {
   require 0 <= at < text.size
 
-  text[at] < 0x20
-    or text[at] == 0x7f
-    or (text[at] == 0xc2 and at + 1 < text.size and text[at + 1] < 0xa0)
+  if not utf8_whole(text, at) { return false }
+  code = utf8_point(text, at)
+  code is 0x00..=0x1f | 0x7f..=0x9f | 0x2028..=0x202e
+    or code is 0xad | 0x061c | 0x180e | 0x200b | 0x200e | 0x200f | 0x2060..=0x206f | 0xfeff
 }
 
-// Whether the text is whole rows, each with an LF as its only control character and no space before
-// that.
+// Whether the text is whole rows, each of which ends with an LF, has no space before that, and has
+// nothing else that needs an escape.
 pub spec fn is_rows(text: [u8]) -> Bool {
   (text.size == 0 or text[text.size - 1] == '\n') and every at in 0..text.size {
-    if is_control_at(text, at) { text[at] == '\n' and text.get(at - 1) != ' ' }
+    if needs_escape_at(text, at) { text[at] == '\n' and text.get(at - 1) != ' ' }
   }
 }

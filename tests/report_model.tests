@@ -11,6 +11,8 @@ table Piece | text: Str {
   joined    | "👩\u{200d}👩"
   escape    | "\u{1b}"
   override  | "\u{202e}"
+  invisible | "\u{200b}"
+  bom       | "\u{feff}"
   lf        | "\n"
   cr        | "\r"
   crlf      | "\r\n"
@@ -197,6 +199,8 @@ fn shown(char: Char) -> Text {
     '\r' => "<U+000D>"
     '\u{1b}' => "<U+001B>"
     '\u{202e}' => "<U+202E>"
+    '\u{200b}' => "<U+200B>"
+    '\u{feff}' => "<U+FEFF>"
     else => "{char}"
   }
 }
