@@ -13,7 +13,7 @@ None.
 7. In a program that makes only one registry, every span reads back the characters and label that it was made from.
 8. A program can't copy a registry, by accident or on purpose, and nor can it copy a value that holds one. It can still be moved, returned, stored in a record or a list, and lent for reading or for adding.
 9. On a terminal that uses `unicode.display_width`'s widths, a report's marks stand under exactly the quoted characters that belong to the span, apart from the single mark of a line that would have none.
-10. Whatever the texts, labels and messages hold, a report has no control character but the LF that ends each row.
+10. Whatever the texts, labels and messages hold, a report has no control character but the LF that ends each row, and no other character on README.md's list of escapes is in it unescaped.
 11. Any spans that the registry issued can be reported, and adding more texts never changes their report.
 12. A huge line, span or text costs a report nothing beyond logarithmic lookups. It may take a step for each origin.
 13. If I hand back the lines and columns that the registry gave me for a span, I get that same span, unless it starts or ends between a CR and its LF.
@@ -36,7 +36,7 @@ None.
 - Test code may copy a registry, by writing `copy`. Refusing that would also keep a finished registry from being shared in a `Frozen`.
 - A report has a block for each span in the order given, and then one for each of its origins, outward. Those are left out if an earlier span of the list is in the same text, but not because an earlier origin was. Of more than eight, the first four and the last four are shown.
 - A block quotes from the line of its span's start to that of its last character. Of more than six lines, the first three and the last three are shown. Of a line over 120 code points, 120 are shown, from 40 before the span's part of it if the line allows.
-- A report shows a tab as four spaces, and U+0000 to U+001F, U+007F to U+009F, U+2028 to U+202E and U+2066 to U+2069 like `<U+001B>`. No row ends with a space.
+- No row of a report ends with a space.
 - What a reader sees as one character is marked whole if the span has any of it. A line that gets no mark that way gets one where the span's part of it starts, and a place in a line's ending counts as just after its last character.
 - That single mark goes under the first cell of a character that an empty span is inside. It's under the first dot of `...` if nothing that's quoted from there on takes a cell.
 - Characters are told apart in the quoted part of a line alone, as a terminal would, even if the cut splits one. A tab or an escaped character is always one by itself, so an accent after it isn't part of it.

@@ -68,7 +68,11 @@ main.src:2:9: twice! is expanded here
 ```
 - A text's origins are shown only after the first note that's in it.
 - A block quotes at most six lines, and 120 code points of each. At most eight origins get blocks. `...` shows where something is left out.
-- A tab is shown as four spaces. Other control characters, U+2028 to U+202E and U+2066 to U+2069 are shown like `<U+001B>`, in names, messages and phrases too.
+- A tab is shown as four spaces. These characters are escaped like `<U+001B>`, in names, messages and phrases too:
+  - The other control characters: U+0000 to U+001F, and U+007F to U+009F.
+  - U+2028 to U+202E, which break or reorder a line.
+  - These invisible ones: U+00AD, U+061C, U+180E, U+200B, U+200E, U+200F, U+2060 to U+206F, and U+FEFF, even at a text's start.
+- Nothing else is escaped, so other invisible characters aren't shown, and a mark for one may fall on a neighbor. They include U+200C, U+200D, variation selectors and tags, which words and emoji need.
 - The marks go by terminal cells, whatever the column unit, and cover all of a letter with its accents or a joined emoji. The widths are `unicode.display_width`'s, so they're off on a terminal that draws a joined emoji in pieces, or reorders right-to-left text.
 - An empty list gives an empty text. A list with an unknown span fails with `:unknown_span`, and names the first.
 
@@ -157,7 +161,7 @@ Lines and columns:
 
 Reports:
 - A report is refused exactly when one of its spans is unknown, and is empty exactly when it has no notes. Later additions never change it.
-- Whatever the texts, labels and messages hold, a report has no control character (U+0000 to U+001F, or U+007F to U+009F) but LF. That it also escapes the Unicode characters that break or reorder a line (U+2028 to U+202E, and U+2066 to U+2069) is only tested.
+- Whatever the texts, labels and messages hold, a report has no control character (U+0000 to U+001F, or U+007F to U+009F) but LF. Nor does it have any other character on the list of escapes under "Reports" above. That the right escape takes its place, and that nothing else is escaped, is only tested.
 - Every row ends with an LF, and has no space just before it.
 - A long line is cut to the right 120 code points, once the span's place on it has been found. Finding that place, and the rest of a report's layout, are only tested.
 
@@ -174,7 +178,7 @@ Where the proofs stop:
 ## What's only tested
 - That lookups take logarithmic time. test/growth.stet times each one, and fails if it's over 12 times as slow among a million texts, lines or repeats on one line as among a thousand. That catches a scan, or even a square root, but can't tell a logarithm from something close to it.
 - That a huge line, span or text doesn't slow a report. test/growth.stet times it in the same way, also on a line that's all accents or all flags. test/proportion.stet times it on many notes and on a long chain.
-- What a report says: its blocks, headings, quoted lines and escapes, and that the marks are under the span. tests/report_model.tests compares it with a plain model, which has its own widths for a few kinds of character.
+- What a report says: its blocks, headings, quoted lines and escapes, and that the marks are under the span. tests/report_model.tests compares it with a plain model, which has its own widths for a few kinds of character. tests/escapes.tests goes through all of Unicode to see which are escaped.
 - That `add` takes time in proportion to its text, and `origins` to its chain. test/proportion.stet fails if one large input takes over 12 times as long as small ones of the same total size, for each kind of line ending and for long lines. That catches quadratic growth, but may miss slower growth such as a square root for each step. test/scale.stet also runs both at a million.
 - That a program can't copy a registry. The compiler enforces it, and test/no_copies.sh checks that it refuses 11 ways of copying, on a registry and on values that hold one. No proof says it, since each follows one registry as it grows.
 - That the default options are the ones in the table above.

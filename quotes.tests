@@ -24,7 +24,7 @@ test "a line that would have no mark gets one where the span starts" {
   expect marks("", "", "") == "^"
   expect marks("名", "", "名") == "  ^"
   expect marks("ab", "", "") == "  ^"
-  expect marks("a", "\u{200b}", "b") == " ^"
+  expect marks("a", "\u{1d173}", "b") == " ^"  // This is invisible, and isn't escaped.
   expect marks("a👨", "", "\u{200d}👩") == " ^"
 }
 

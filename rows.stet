@@ -15,7 +15,8 @@ pub fn written(rows: [Text]) -> Text {
   output
 }
 
-// Replaces each character that would move the cursor, send a command or reorder the row.
+// Replaces each character that would move the cursor, send a command, reorder the row or hide in
+// it.
 pub fn shown(text: Str) -> Text {
   claim every at in 0..result.size { not needs_escape_at(result, at) }
 
@@ -23,16 +24,28 @@ pub fn shown(text: Str) -> Text {
   for char in text.chars {
     invariant every at in 0..output.size { not needs_escape_at(output, at) }
 
-    match Int(char) {
-      0x09 => output.add("    ")
-      0x00..=0x1f | 0x7f..=0x9f | 0x2028..=0x202e | 0x2066..=0x2069 => {
-        output.add("<U+{Int(char).hex(4).upper_ascii()}>")
-      }
-      else => output.push_char(char)
+    if char == '\t' {
+      output.add("    ")
+    } else if is_escaped(Int(char)) {
+      output.add("<U+{Int(char).hex(4).upper_ascii()}>")
+    } else {
+      output.push_char(char)
     }
   }
 
   output
+}
+
+// Not every invisible character belongs here. Words and emoji need U+200C, U+200D, variation
+// selectors and tags.
+table is_escaped(code: Int) -> Bool {
+  0x00..=0x1f or 0x7f..=0x9f => true
+  0xad or 0x061c or 0x180e   => true
+  0x200b or 0x200e or 0x200f => true
+  0x2028..=0x202e            => true
+  0x2060..=0x206f            => true
+  0xfeff                     => true
+  else                       => false
 }
 
 // Whether the UTF-8 at this offset is a character that a report mustn't pass on. That's a control
