@@ -37,6 +37,27 @@ fn many_texts() {
   })
 }
 
+fn many_notes_on_a_deep_chain() {
+  var registry = Registry<Text>.new(), notes = List<Note>()
+  for n in 0..100_000 {
+    notes.push(Note { span: registry.add("x", "t{n}", notes.last()?.span), message: "deep" })
+  }
+
+  report = tasks.isolated(limits: tasks.Limits { cpu: :total(10s) }, () => {
+    registry.report(notes, label => label, label => "{label} comes in here")
+  })
+
+  last_note = "t99999:1:1: deep\n1 | x\n  | ^\n"
+    + origin_blocks([99_998, 99_997, 99_996, 99_995])
+    + "... 99991 more\n"
+    + origin_blocks([3, 2, 1, 0])
+  if not report.ends_with(last_note) { fail WrongAnswer { number: report.size } }
+}
+
+fn origin_blocks(numbers: [Int]) -> Text {
+  numbers.map(n => "t{n}:1:1: t{n + 1} comes in here\n1 | x\n  | ^\n").join("")
+}
+
 // Locates the start of each copy of `piece` in a text that repeats it, and goes back again.
 fn one_text(name: Str, piece: Str, expected: fn(Int) -> (Int, Int)) {
   var registry = Registry<Int>.new(), wholes = List<Span>()
@@ -84,6 +105,7 @@ fn timed<E>(name: Str, work: fn() fails E) fails E {
 fn main() {
   tasks.isolated(limits: tasks.Limits { cpu: :total(time_limit) }, () => {
     many_texts()
+    timed("add a chain of 100,000 texts, and report each", () => many_notes_on_a_deep_chain())
     one_text("a million lines", "total = total + price * quantity // tax\n", n => (n + 1, 1))
     one_text("one long line", "aé€😀", n => (1, 4 * n + 1))
   })

@@ -219,6 +219,36 @@ test "eight origins all get blocks, and the middle one of nine is left out" {
     == ["t5:1:1: t6 comes in here", "... 1 more", "t3:1:1: t4 comes in here"]
 }
 
+test "where chains branch, each note gets its own origins" {
+  var sources = Registry<Text>.new()
+  t1 = sources.add("x", "t1", sources.add("x", "t0"))
+  var t = t1, u = t1
+  for n in 2..=10 { t = sources.add("x", "t{n}", t) }
+  for n in 2..=9 { u = sources.add("x", "u{n}", u) }
+  expect headings(report_of(sources, [(t, "a"), (u, "b")])) == [
+    "t10:1:1: a",
+    "t9:1:1: t10 comes in here",
+    "t8:1:1: t9 comes in here",
+    "t7:1:1: t8 comes in here",
+    "t6:1:1: t7 comes in here",
+    "... 2 more",
+    "t3:1:1: t4 comes in here",
+    "t2:1:1: t3 comes in here",
+    "t1:1:1: t2 comes in here",
+    "t0:1:1: t1 comes in here",
+    "u9:1:1: b",
+    "u8:1:1: u9 comes in here",
+    "u7:1:1: u8 comes in here",
+    "u6:1:1: u7 comes in here",
+    "u5:1:1: u6 comes in here",
+    "... 1 more",
+    "u3:1:1: u4 comes in here",
+    "u2:1:1: u3 comes in here",
+    "t1:1:1: u2 comes in here",
+    "t0:1:1: t1 comes in here",
+  ]
+}
+
 unique type Include { path: Text, how: Text }
 
 test "a label can be of any type, even one that can't be copied, and its phrase is escaped" {
