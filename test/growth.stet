@@ -27,6 +27,8 @@ const time_limit = 40s
 // What a registry has many of. The texts are made by repeating `piece`.
 table Shape     | piece: Str  | unit: ColumnUnit {
   texts         | "x + y"     | :characters
+  chain         | "x + y"     | :characters  // Each text's origin is the one before it.
+  branches      | "x + y"     | :characters  // A chain with another text off each link.
   lines         | "é = 1\r\n" | :characters
   columns       | "aé€😀"     | :characters
   columns_utf16 | "aé€😀"     | :utf16
@@ -73,13 +75,17 @@ data WrongAnswer { lookup: Lookup, label: Int, offset: Int }
 data GrowsTooFast { lookup: Lookup, shape: Shape, size: Int, slowdown: F64 }
 
 fn Sample.new(shape: Shape, size: Size) -> Sample {
-  (text_count, copies) = if shape == :texts { (size, 1) } else { (1, size) }
+  (text_count, copies) = if shape is :texts | :chain | :branches { (size, 1) } else { (1, size) }
   var registry = Registry<Int>.new(shape.unit), texts = List<(Span, Span)>()
   root = registry.add("", -1)
   var previous = root
   for label in 0..text_count {
-    // `origins` takes a step for each link, so the chains are kept short.
-    origin = if label % 2 == 0 { root } else { previous }
+    origin = match shape {
+      :chain => previous
+      :branches => if label % 2 == 0 { previous } else { texts[label - 1].1 }
+      else => if label % 2 == 0 { root } else { previous }
+    }
+
     previous = registry.add(shape.piece.repeat(copies), label, origin)
     texts.push((previous, origin))
   }
@@ -163,6 +169,8 @@ fn check_growth(shape: Shape, size: Size) {
   small = Sample.new(shape, small_size)
   large = Sample.new(shape, size)
   for lookup in Lookup.all {
+    // Only `origins` may take a step for each link, since it returns them all.
+    if lookup == :origins and shape is :chain | :branches { continue }
     slowdown = slowdown_of(lookup, small, large)
     Console.print("{lookup} among {size} {shape}: {slowdown.to_fixed(1)} times as long")
     if slowdown > F64(max_slowdown) { fail GrowsTooFast { lookup, shape, size, slowdown } }
