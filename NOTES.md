@@ -15,9 +15,10 @@ None.
 9. On a terminal that uses `unicode.display_width`'s widths, a report's marks stand under exactly the quoted characters that belong to the span, apart from the single mark of a line that would have none.
 10. Whatever the texts, labels and messages hold, a report has no control character but the LF that ends each row, and no other character on README.md's list of escapes is in it unescaped.
 11. Any spans that the registry issued can be reported, and adding more texts never changes their report.
-12. A huge line, span or text costs a report nothing beyond logarithmic lookups. It may take a step for each origin.
+12. A huge line, span, text or chain of origins costs a report nothing beyond logarithmic lookups.
 13. If I hand back the lines and columns that the registry gave me for a span, I get that same span, unless it starts or ends between a CR and its LF.
 14. The answer for some lines and columns is the same whichever of the text's spans I name it by.
+15. Adding a text doesn't get slower or take more memory as its chain gets deeper.
 
 ## Other rules
 - Whoever makes a registry chooses how its columns are counted and which line endings it recognises. README.md has the defaults.

@@ -141,7 +141,7 @@ A column past the end of its line means that end, just before the line's ending.
 3. `:end_before_start`, which goes by the numbers as given, even if both columns are past the line's end.
 
 ## Speed
-A span takes 16 bytes, and memory is the only limit on the texts. `add` takes time in proportion to the text. The lookups are binary searches, and a column costs no more on a very long line. `origins` also takes a step for each link. `report` takes those steps too, and time for what it writes, but a huge line, span or text costs it only lookups. In test/scale.stet, a random lookup among a million texts or a million lines takes about half a microsecond, and `between` takes two or three on a line of 10 MB.
+A span takes 16 bytes, and memory is the only limit on the texts. `add` takes time and memory in proportion to the text, however deep its chain of origins. The lookups are binary searches, and a column costs no more on a very long line. `origins` also takes a step for each link. `report` takes time for what it writes. A huge line, span or text costs it only lookups, and the origins that it leaves out cost it nothing. In test/scale.stet, a random lookup among a million texts or a million lines takes about half a microsecond, and `between` takes two or three on a line of 10 MB.
 
 ## What's proved
 Spans and origins:
@@ -163,6 +163,7 @@ Reports:
 - A report is refused exactly when one of its spans is unknown, and is empty exactly when it has no notes. Later additions never change it.
 - Whatever the texts, labels and messages hold, a report has no control character (U+0000 to U+001F, or U+007F to U+009F) but LF. Nor does it have any other character on the list of escapes under "Reports" above. That the right escape takes its place, and that nothing else is escaped, is only tested.
 - Every row ends with an LF, and has no space just before it.
+- The shortcut that a report takes along a chain finds the same origins, and the same number of them, as `origins` does. Which of them get blocks is only tested.
 - A long line is cut to the right 120 code points, once the span's place on it has been found. Finding that place, and the rest of a report's layout, are only tested.
 
 Errors and panics:
@@ -177,9 +178,9 @@ Where the proofs stop:
 
 ## What's only tested
 - That lookups take logarithmic time. test/growth.stet times each one, and fails if it's over 12 times as slow among a million texts, lines or repeats on one line as among a thousand. That catches a scan, or even a square root, but can't tell a logarithm from something close to it.
-- That a huge line, span or text doesn't slow a report. test/growth.stet times it in the same way, also on a line that's all accents or all flags. test/proportion.stet times it on many notes and on a long chain.
+- That a huge line, span, text or chain doesn't slow a report. test/growth.stet times it in the same way, also on a line that's all accents or all flags, and on a chain that branches. test/proportion.stet times it on many notes, and test/scale.stet on a note for each text of a chain of 100,000.
 - What a report says: its blocks, headings, quoted lines and escapes, and that the marks are under the span. tests/report_model.tests compares it with a plain model, which has its own widths for a few kinds of character. tests/escapes.tests goes through all of Unicode to see which are escaped.
-- That `add` takes time in proportion to its text, and `origins` to its chain. test/proportion.stet fails if one large input takes over 12 times as long as small ones of the same total size, for each kind of line ending and for long lines. That catches quadratic growth, but may miss slower growth such as a square root for each step. test/scale.stet also runs both at a million.
+- That `add` takes time in proportion to its text, however deep its chain, and `origins` to its chain. test/proportion.stet fails if one large input takes over 12 times as long as small ones of the same total size, for each kind of line ending and for long lines. That catches quadratic growth, but may miss slower growth such as a square root for each step. test/scale.stet also runs both at a million. That a deeper text takes no more memory is only measured by hand.
 - That a program can't copy a registry. The compiler enforces it, and test/no_copies.sh checks that it refuses 11 ways of copying, on a registry and on values that hold one. No proof says it, since each follows one registry as it grows.
 - That the default options are the ones in the table above.
 - The demo.

@@ -7,7 +7,7 @@ pub module
 
 must only panic explicitly
 
-part proofs/places, proofs/reports
+part proofs/chains, proofs/places, proofs/reports
 
 import ./columns { Columns, width_of }
 import ./lines { Lines, line_of, line_start_of }
@@ -81,8 +81,18 @@ Error is Shown {
 
 type Source<Label> { text: Text, label: Label, origin: Origin?, lines: Lines, columns: Columns }
 
-// The number of the span's text is kept too, so that following a chain takes no searches.
-type Origin { span: Span, source: Size }
+// A text's origin, and what a report needs to know about the rest of its chain.
+type Origin {
+  span: Span,
+  source: Size,    // The number of the span's text, so that following a chain takes no searches.
+  depth: Size,     // How many origins the text has, including this one.
+  shortcut: Size,  // The first text, from this one outward, that's no deeper than shortcut_depth.
+}
+
+const origins_at_each_end = 4
+
+// A report needs the origin before the last ones that it shows, for the first of their phrases.
+const shortcut_depth = origins_at_each_end + 1
 
 // Text number i has the offsets from starts[i] to starts[i] + its size, inclusive. That last one is
 // what keeps an empty span at a text's end from being taken for the start of the next text.
@@ -109,6 +119,16 @@ pub unique type Registry<Label> {
   // An origin is always in an earlier text, which is why chains end.
   claim every i, source in @sources {
     if source.origin is some(origin) { origin.source < i and @holds(origin.source, origin.span) }
+  }
+
+  // A text's depth and shortcut follow from those of its origin's text.
+  claim every i, source in @sources {
+    if source.origin is some(origin) {
+      outer = @sources[origin.source].origin
+      origin.depth == (outer?.depth else 0) + 1
+        and origin.depth <= i
+        and origin.shortcut == if origin.depth > shortcut_depth { outer?.shortcut } else { some(i) }
+    }
   }
 
   // No method changes or removes a text. That includes any method that's written later.
@@ -146,7 +166,7 @@ pub fn Registry.add(edit self, take text: Text, take label: Label, origin: Span?
 
   claim if succeeds { identical(@sources[added].label, old label) }
 
-  checked_origin = origin.map(span => Origin { span, source: @find(span) })
+  checked_origin = origin.map(span => @next_origin(span))
   start = @next_start
   @next_start = Size.of(start + text.size + 1) else out_of_offsets()
   whole = Span { start, end: start + text.size }
@@ -160,6 +180,24 @@ pub fn Registry.add(edit self, take text: Text, take label: Label, origin: Span?
   })
 
   whole
+}
+
+// Returns the origin for the text that's about to be added.
+fn Registry.next_origin(self, span: Span) -> Origin fails Error {
+  source = @find(span)
+  shortcut = match @sources[source].origin {
+    some(outer) if outer.depth >= shortcut_depth => outer.shortcut
+    else => @size()
+  }
+
+  Origin { span, source, depth: @depth(source) + 1, shortcut }
+}
+
+// Returns how many origins text number i has.
+fn Registry.depth(self, i: Size) -> Size {
+  proved require i < @size()
+
+  @sources[i].origin?.depth else 0
 }
 
 fn out_of_offsets() -> never { panic("every text is held in memory") }
@@ -419,8 +457,6 @@ pub fn Registry.origins(self, span: Span) -> List<Span> fails Error {
   chain
 }
 
-const origins_at_each_end = 4
-
 // Explains each note with the lines that its span is on, and then those of its origins, in a text
 // that's safe to send to a terminal. Given a text's label, `name` returns that text's name, and
 // `phrase` says how it came in, such as "included here".
@@ -455,18 +491,54 @@ fn Registry.origin_blocks(
   name: fn(Label) -> Text,
   phrase: fn(Label) -> Text,
 ) -> List<Text> fails Error {
-  chain = @origins(span)
+  count = @origin_count(span)
   var rows = List<Text>()
-  for index in quotes.abridged(chain.size, origins_at_each_end) {
+  for index in quotes.abridged(count, origins_at_each_end) {
     if index is some(n) {
-      brought_in = if n == 0 { span } else { chain[n - 1] }
-      rows.append(@block(chain[n], name(@label(chain[n])), phrase(@label(brought_in))))
+      (brought_in, origin) = (@outward(span, n), @outward(span, n + 1))
+      rows.append(@block(origin, name(@label(origin)), phrase(@label(brought_in))))
     } else {
-      rows.push("... {chain.size - 2 * origins_at_each_end} more")
+      rows.push("... {count - 2 * origins_at_each_end} more")
     }
   }
 
   rows
+}
+
+fn Registry.origin_count(self, span: Span) -> Size fails Error {
+  claim succeeds == @knows(span)
+  claim if succeeds { result == @origins(span).size }
+
+  i = @find(span)
+  proof @depth_and_shortcut_agree(span, @origins(span), 0, i)
+  @depth(i)
+}
+
+// Returns the span that's `steps` origins outward from this one. Near either end of the chain, that
+// takes only a few steps, however long the chain is.
+fn Registry.outward(self, span: Span, steps: Size) -> Span fails Error {
+  proved require @knows(span) and steps <= @origins(span).size
+
+  spec chain = @origins(span)
+  spec path = [span] + chain
+
+  claim succeeds and result == path[steps]
+
+  var reached = span, i = @find(span)
+  proof @depth_and_shortcut_agree(span, chain, 0, i)
+  depth = @depth(i) - steps
+  if depth < shortcut_depth and @sources[i].origin is some(origin) { i = origin.shortcut }
+  while @sources[i].origin is some(origin) and origin.depth > depth {
+    decreases i
+    invariant 0 <= i < @size() and depth <= @depth(i) <= chain.size
+    invariant @holds(i, path[chain.size - @depth(i)])
+    invariant @depth(i) > depth or reached == path[steps]
+
+    reached = origin.span
+    i = origin.source
+  }
+
+  reached
 }
 
 // Returns a span's rows in a report.

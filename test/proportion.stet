@@ -1,7 +1,6 @@
 // Checks that `add` takes time in proportion to its text, `origins` to its chain, and `report` to
-// its notes and their origins. Each is timed on one large input, and on enough small ones to make
-// the same total. Both then use as much memory, so they take about as long, whatever the machine's
-// speed.
+// its notes. Each is timed on one large input, and on enough small ones to make the same total.
+// Both then use as much memory, so they take about as long, whatever the machine's speed.
 import spans { Note, Registry, Span }
 import tasks
 
@@ -76,7 +75,7 @@ fn time_round(job: Job, size: Size, count: Size) -> Duration {
       time
     }
     :report_chain => {
-      // The notes are all in one text, so its chain should be followed just once.
+      // The notes are all in one text, so its chain should be shown just once.
       chains = List.filled_by(count, _ => Chain.new(size))
       timed(() => {
         for chain in chains {

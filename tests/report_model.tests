@@ -58,6 +58,25 @@ test "a report agrees with a plain model, before and after more texts are added"
   expect registry.report(notes, name_of, phrase_of) == expected
 }
 
+// Every run has chains that are long enough to leave origins out.
+test "a report agrees with the model on every text of deep chains that branch" (gaps: [u8; 40]) {
+  var registry = Registry<Int>.new()
+  var model = Model { unit: :characters, endings: :lf_crlf_cr, texts: [] }
+  for n, gap in gaps {
+    // Each origin is one to three texts back, so there may be several roots.
+    origin: Origin = match u8.of(n - 1 - gap % 3) {
+      some(text) => :anywhere(Pick { text, from: gap, to: u16(n) })
+      none => :nowhere
+    }
+
+    add(edit registry, edit model, Addition { pieces: [:letter, :wide, :letter], origin })
+  }
+
+  places = List.filled_by(gaps.size, text => place_in(registry, model, text, 0, 1))
+  notes = places.map(place => Note { span: place.span, message: "deep" })
+  expect registry.report(notes, name_of, phrase_of) == report_of(model, places, "deep")
+}
+
 fn name_of(label: Int) -> Text { "t{label}" }
 fn phrase_of(label: Int) -> Text { "brings in {label}" }
 fn text_of(pieces: [Piece]) -> Text { pieces.map(piece => piece.text).join("") }
