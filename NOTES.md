@@ -23,7 +23,7 @@ None.
 ## Other rules
 - Whoever makes a registry chooses how its columns are counted and which line endings it recognises. README.md has the defaults.
 - A span is just two integers, so another registry's span is refused only if it isn't a stretch of whole characters in one of this registry's texts. One that is, as most are, is read as this registry's own.
-- A text is kept exactly as it was given. A byte order mark stays, and takes a column like any other character. So does each combining mark.
+- A text is kept exactly as it was given. Each combining mark takes a column, like any other character.
 - A line's ending belongs to the line that it ends. The place between a CR and its LF is one column past the CR.
 - A text has one more line than it has endings. So an empty text has one line, and the end of a text that finishes with an ending is at column 1 of an empty last line.
 - Form feed, vertical tab, U+0085, U+2028 and U+2029 never end a line.

@@ -117,9 +117,15 @@ Both start at 1. To choose how they're counted, write for example `Registry<Text
 | `column_unit` | `:characters`, which are Unicode code points. A tab is one. | `:utf16` as in language servers, or `:bytes` |
 | `line_endings` | `:lf_crlf_cr`, where LF, CR LF and a lone CR each end a line | `:lf_crlf`, where a lone CR doesn't |
 
+A byte order mark (U+FEFF) is kept, and takes a column like any other character, or three if columns are bytes. If another tool skips the mark, remove it before you add the text, or that tool's places on line 1 will be shifted.
+
 A column isn't a cell on the screen, where a tab or a wide character takes several. To underline a span, use `report`.
 
 `between` goes the other way from `locate`, as for an editor's selection or another tool's warning. Its first argument is any span of the text, and only says which text is meant.
+
+**The other tool must count lines and columns as the registry does, or you get the wrong characters with no error.** Two kinds of tool fit none of the options:
+- One that counts columns in screen cells, where a tab or a wide character takes several. Ask it for columns in bytes, and use `column_unit: :bytes`.
+- One that ends a line at another character, such as U+2028. Its lines differ from there on, whatever the column unit.
 
 ```stet
 import local/spans { LineColumn, Registry }

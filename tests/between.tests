@@ -86,6 +86,27 @@ test "a column inside a character is a bad start or a bad end" {
   expect bytes_between(text, at(1, 0), inside, unit) fails :no_such_place(at(1, 0))
 }
 
+expect bytes_between("😀x", at(1, 2), at(1, 3), :utf16) fails :splits_character(at(1, 2))
+
+// Returns what's between two columns of a text's first line.
+fn read_between(text: Str, start: Int, end: Int, unit: ColumnUnit = :characters) -> Text {
+  (from, to) = bytes_between(text, at(1, start), at(1, end), unit)
+  text[from..to]
+}
+
+test "a byte order mark takes a column, unless the caller removes it" {
+  text = "\u{feff}fn main() \{ oops; }"
+  expect read_between(text, 14, 18) == "oops" and read_between(text, 13, 17) == " oop"
+  expect read_between(text, 16, 20, :bytes) == "oops"
+  expect read_between(text.trim_prefix("\u{feff}"), 13, 17) == "oops"
+}
+
+test "after a tab, a tool's columns in bytes fit, and its screen cells don't" {
+  text = "int main() \{ \toops; }"
+  expect read_between(text, 15, 19, :bytes) == "oops"
+  expect read_between(text, 17, 21, each(ColumnUnit.all)) == "ps; "
+}
+
 // A combining mark has a column of its own, so the place before it isn't inside a character.
 expect bytes_between("e\u{301}", at(1, 2), at(1, 3)) == (1, 3)
 
