@@ -41,3 +41,4 @@ None.
 - What a reader sees as one character is marked whole if the span has any of it. A line that gets no mark that way gets one where the span's part of it starts, and a place in a line's ending counts as just after its last character.
 - That single mark goes under the first cell of a character that an empty span is inside. It's under the first dot of `...` if nothing that's quoted from there on takes a cell.
 - Characters are told apart in the quoted part of a line alone, as a terminal would, even if the cut splits one. A tab or an escaped character is always one by itself, so an accent after it isn't part of it.
+- A made-up emoji that joins five or more people counts as more than two cells.

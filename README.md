@@ -73,7 +73,8 @@ main.src:2:9: twice! is expanded here
   - U+2028 to U+202E, which break or reorder a line.
   - These invisible ones: U+00AD, U+061C, U+180E, U+200B, U+200E, U+200F, U+2060 to U+206F, and U+FEFF, even at a text's start.
 - Nothing else is escaped, so other invisible characters aren't shown, and a mark for one may fall on a neighbor. They include U+200C, U+200D, variation selectors and tags, which words and emoji need.
-- The marks go by terminal cells, whatever the column unit, and cover all of a letter with its accents or a joined emoji. The widths are `unicode.display_width`'s, so they're off on a terminal that draws a joined emoji in pieces, or reorders right-to-left text.
+- The marks go by terminal cells, whatever the column unit, and cover all of a letter with its accents or a joined emoji.
+- The marks are exact on a terminal that uses `unicode.display_width`'s widths, and may be off on another. An emoji of several code points, as with U+FE0F or a skin tone, counts as two cells, though some terminals draw it narrower or in pieces. Terminals also differ on a few signs such as U+06DD, and some reorder right-to-left text.
 - An empty list gives an empty text. A list with an unknown span fails with `:unknown_span`, and names the first.
 
 NOTES.md has the finer rules.

@@ -20,6 +20,12 @@ test "what a reader sees as one character is marked whole" {
   expect marks("a", "❤", "\u{fe0f}b") == " ^^"
 }
 
+test "where terminals differ, an emoji takes two cells and U+06DD takes none" {
+  emoji = each("⚠\u{fe0f}", "👍🏽")
+  expect marks("warn(\"{emoji}\") + ", "X", "") == " ".repeat(6 + 2 + 5) + "^"
+  expect marks("\u{6dd} ", "X", "") == " ^"
+}
+
 test "a line that would have no mark gets one where the span starts" {
   expect marks("", "", "") == "^"
   expect marks("名", "", "名") == "  ^"
