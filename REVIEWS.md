@@ -1,4 +1,5 @@
 # Reviews
+The owner has since settled questions 1 to 6 below. README.md and NOTES.md have the rules.
 
 ## 2027-01-06, at e7e1586
 No bug found.
