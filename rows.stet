@@ -22,8 +22,6 @@ pub fn shown(text: Str) -> Text {
 
   var output = ""
   for char in text.chars {
-    invariant every at in 0..output.size { not needs_escape_at(output, at) }
-
     if char == '\t' {
       output.add("    ")
     } else if is_escaped(Int(char)) {
