@@ -37,6 +37,7 @@ pub fn shown(text: Str) -> Text {
 // Not every invisible character belongs here. Words and emoji need U+200C, U+200D, variation
 // selectors and tags.
 table is_escaped(code: Int) -> Bool {
+  0x20..=0x7e                => false  // Most characters are these, so this row saves time.
   0x00..=0x1f or 0x7f..=0x9f => true
   0xad or 0x061c or 0x180e   => true
   0x200b or 0x200e or 0x200f => true
