@@ -20,6 +20,19 @@ test "an empty span at a text's end stays in that text" {
   expect registry.label(end) == 1 and registry.label(start) == 2
 }
 
+test "a span covers the empty spans at its ends, and nothing beyond them or in another text" {
+  var registry = Registry<Text>.new()
+  first = registry.add("abcd", "f")
+  second = registry.add("abcd", "g")
+  middle = registry.slice(first, 1, 3)
+  expect middle.covers(registry.slice(first, 1, 1))
+  expect middle.covers(registry.slice(first, 3, 3))
+  expect not middle.covers(registry.slice(first, 4, 4))
+  expect not middle.covers(registry.slice(first, 2, 4))
+  expect not middle.covers(registry.slice(second, 1, 3))
+  expect not first.covers(registry.slice(second, 0, 0))
+}
+
 test "a slice has to be whole characters within its span" {
   var registry = Registry<Int>.new()
   word = registry.slice(registry.add("an été", 1), 3, 8)

@@ -39,6 +39,14 @@ test "a column past the end of its line means just before the ending" {
     == (1, 8)
 }
 
+test "a place between a CR and its LF comes back as the end of its line" {
+  var registry = Registry<Text>.new()
+  file = registry.add("ab\r\ncd", "f")
+  location = registry.locate(registry.slice(file, 3, 5))
+  expect "{location.start} to {location.end}" == "1:4 to 2:2"
+  expect registry.between(file, at(1, 4), at(2, 2)) == registry.slice(file, 2, 5)
+}
+
 test "columns are in the registry's unit" {
   (unit, column) = each((ColumnUnit.characters, 3), (:utf16, 4), (:bytes, 7))
   expect bytes_between("é😀x = 1", at(1, column), at(1, column + 1), unit) == (6, 7)

@@ -55,11 +55,23 @@ test "an empty span gets one mark, even inside an ending or after the last one" 
   ])
 }
 
+test "a span that starts between a CR and its LF is marked at that line's end" {
+  expect report_in("ab\r\ncd", 3, 5, "odd")
+    == rows(["f:1:4: odd", "1 | ab", "  |   ^", "2 | cd", "  | ^"])
+}
+
 test "the heading counts in the registry's unit, and the marks in cells" {
   var sources = Registry<Text>.new(column_unit: :utf16)
   file = sources.add("\t\u{1f600} e\u{301}\u{540d} = 1", "f")
   expect report_of(sources, [(sources.slice(file, 7, 12), "bad name")])
     == rows(["f:1:6: bad name", "1 |     \u{1f600} e\u{301}\u{540d} = 1", "  |        ^^^"])
+}
+
+test "columns in bytes don't move the marks" {
+  var sources = Registry<Text>.new(column_unit: :bytes)
+  file = sources.add("\u{e9}\u{540d}x", "f")
+  expect report_of(sources, [(sources.slice(file, 5, 6), "here")])
+    == rows(["f:1:6: here", "1 | \u{e9}\u{540d}x", "  |    ^"])
 }
 
 test "control characters are escaped in texts and names" {
@@ -116,6 +128,21 @@ test "a long line is cut around the span" {
     == rows(["f:1:10004: here", "1 | ...{"z".repeat(120)}", "  | {" ".repeat(123)}^"])
 }
 
+test "each long line of a span is cut by itself" {
+  expect report_in("a".repeat(200) + "\n" + "b".repeat(200), 195, 206, "here") == rows([
+    "f:1:196: here",
+    "1 | ...{"a".repeat(120)}",
+    "  | {" ".repeat(118)}^^^^^",
+    "2 | {"b".repeat(120)}...",
+    "  | ^^^^^",
+  ])
+}
+
+test "an escape counts as one code point in the cut" {
+  expect report_in("\u{200b}".repeat(121), 3, 6, "here")
+    == rows(["f:1:2: here", "1 | {"<U+200B>".repeat(120)}...", "  |         ^^^^^^^^"])
+}
+
 test "six lines are all quoted, and the middle one of seven is left out" {
   text = "a\nb\nc\nd\ne\nf\ng"
   expect report_in(text, 0, 12, "x").lines().filter(row => not row.ends_with("^"))
@@ -156,6 +183,32 @@ test "origins follow the first span of each text" {
     "main.src:1:5: did you mean this?",
     "1 | let a = 1",
     "  |     ^",
+  ])
+}
+
+test "an origin may be empty and at its text's end" {
+  var sources = Registry<Text>.new()
+  end = sources.slice(sources.add("a\n", "f"), 2, 2)
+  included = sources.add("x", "g", origin: end)
+  expect sources.origins(included) == [end]
+  expect report_of(sources, [(included, "bad")])
+    == rows(["g:1:1: bad", "1 | x", "  | ^", "f:2:1: g comes in here", "2 |", "  | ^"])
+}
+
+test "each block has its own width for line numbers" {
+  var sources = Registry<Text>.new()
+  file = sources.add("\n".repeat(8) + "m!(a,\n b)", "f")
+  call = sources.join(sources.slice(file, 16, 17), sources.slice(file, 8, 10))
+  expansion = sources.add("a + b", "m!", origin: call)
+  expect report_of(sources, [(sources.slice(expansion, 2, 3), "bad")]) == rows([
+    "m!:1:3: bad",
+    "1 | a + b",
+    "  |   ^",
+    "f:9:1: m! comes in here",
+    " 9 | m!(a,",
+    "   | ^^^^^",
+    "10 |  b)",
+    "   | ^^^",
   ])
 }
 
