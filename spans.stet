@@ -7,6 +7,7 @@ pub module
 
 must only panic explicitly
 
+part origins, reports, definitions
 part proofs/chains, proofs/places, proofs/reports
 
 import ./columns { Columns, width_of }
@@ -81,19 +82,6 @@ Error is Shown {
 
 type Source<Label> { text: Text, label: Label, origin: Origin?, lines: Lines, columns: Columns }
 
-// A text's origin, and what a report needs to know about the rest of its chain.
-type Origin {
-  span: Span,
-  source: Size,    // The number of the span's text, so that following a chain takes no searches.
-  depth: Size,     // How many origins the text has, including this one.
-  shortcut: Size,  // The first text, from this one outward, that's no deeper than shortcut_depth.
-}
-
-const origins_at_each_end = 4
-
-// A report needs the origin before the last ones that it shows, for the first of their phrases.
-const shortcut_depth = origins_at_each_end + 1
-
 // Text number i has the offsets from starts[i] to starts[i] + its size, inclusive. That last one is
 // what keeps an empty span at a text's end from being taken for the start of the next text.
 //
@@ -147,6 +135,26 @@ pub fn Registry.new(
 // The number of texts.
 pub fn Registry.size(self) -> Size { @sources.size }
 
+// Returns the number of the one text that holds the span.
+fn Registry.find(self, span: Span) -> Size fails Error {
+  claim if @knows(span) { succeeds } else { fails :unknown_span(span) }
+  claim if succeeds { result < @size() and @holds(result, span) }
+  claim every i in 0..@size() {
+    if @holds(i, span) { succeeds and result == i }
+  }
+
+  i = @starts.partition_point(start => start <= span.start) - 1
+  if i < 0 { fail :unknown_span(span) }
+
+  // An offset that's past the end of a text isn't a boundary either.
+  text = @sources[i].text
+  if not (text.is_boundary(span.start - @starts[i]) and text.is_boundary(span.end - @starts[i])) {
+    fail :unknown_span(span)
+  }
+
+  i
+}
+
 // Keeps a text, and returns the span of all of it. `origin` is the span that included or expanded
 // it. This only fails if that isn't one of this registry's spans.
 pub fn Registry.add(edit self, take text: Text, take label: Label, origin: Span? = none) -> Span
@@ -180,24 +188,6 @@ pub fn Registry.add(edit self, take text: Text, take label: Label, origin: Span?
   })
 
   whole
-}
-
-// Returns the origin for the text that's about to be added.
-fn Registry.next_origin(self, span: Span) -> Origin fails Error {
-  source = @find(span)
-  shortcut = match @sources[source].origin {
-    some(outer) if outer.depth >= shortcut_depth => outer.shortcut
-    else => @size()
-  }
-
-  Origin { span, source, depth: @depth(source) + 1, shortcut }
-}
-
-// Returns how many origins text number i has.
-fn Registry.depth(self, i: Size) -> Size {
-  proved require i < @size()
-
-  @sources[i].origin?.depth else 0
 }
 
 fn out_of_offsets() -> never { panic("every text is held in memory") }
@@ -419,282 +409,4 @@ pub fn Registry.line(self, span: Span, number: Int) -> Span? fails Error {
   if not 1 <= number <= source.lines.count() { return none }
   (start, end) = source.lines.content(source.text, number)
   Span { start: @starts[i] + start, end: @starts[i] + end }
-}
-
-// Returns the span that included or expanded a span's text, or none if it was added without one.
-pub fn Registry.origin(self, span: Span) -> Span? fails Error {
-  claim never panics
-  claim never allocates
-  claim if @knows(span) { succeeds } else { fails :unknown_span(span) }
-  claim if succeeds { @has_origin(span, result) }
-  claim if succeeds and result is some(origin) { @knows(origin) and origin.end < span.start }
-
-  @sources[@find(span)].origin?.span
-}
-
-// Returns a span's origin, that one's origin and so on, ending in a text that has none. The span
-// itself isn't in the list.
-pub fn Registry.origins(self, span: Span) -> List<Span> fails Error {
-  claim never panics
-  claim terminates
-  claim if @knows(span) { succeeds } else { fails :unknown_span(span) }
-  claim if succeeds { @is_chain(span, result) and result.size < @size() }
-
-  var chain = List<Span>(), i = @find(span)
-  while @sources[i].origin is some(origin) {
-    decreases i
-    invariant 0 <= i and i + chain.size < @size() and @holds(i, chain.last() else span)
-    invariant chain.is_empty() or @has_origin(span, chain[0])
-    invariant every link in chain { @knows(link) }
-
-    // Each link is the origin of the one before it.
-    invariant every n in 1..chain.size { @has_origin(chain[n - 1], chain[n]) }
-
-    chain.push(origin.span)
-    i = origin.source
-  }
-
-  chain
-}
-
-// Explains each note with the lines that its span is on, and then those of its origins, in a text
-// that's safe to send to a terminal. Given a text's label, `name` returns that text's name, and
-// `phrase` says how it came in, such as "included here".
-pub fn Registry.report(
-  self,
-  notes: [Note],
-  name: fn(Label) -> Text,
-  phrase: fn(Label) -> Text,
-) -> Text fails Error {
-  claim if succeeds { is_rows(result) and result.is_empty() == notes.is_empty() }
-  claim succeeds == every note in notes { @knows(note.span) }
-  claim every n, note in notes {
-    if not @knows(note.span) and every earlier in notes[..n] { @knows(earlier.span) } {
-      fails :unknown_span(note.span)
-    }
-  }
-
-  var rows = List<Text>(), traced = Set<Size>()
-  for n, note in notes {
-    invariant rows.size >= n and (n > 0 or rows.is_empty())
-
-    rows.append(@block(note.span, name(@label(note.span)), note.message))
-    if traced.add(@find(note.span)) { rows.append(@origin_blocks(note.span, name, phrase)) }
-  }
-
-  written(rows)
-}
-
-fn Registry.origin_blocks(
-  self,
-  span: Span,
-  name: fn(Label) -> Text,
-  phrase: fn(Label) -> Text,
-) -> List<Text> fails Error {
-  count = @origin_count(span)
-  var rows = List<Text>()
-  for index in quotes.abridged(count, origins_at_each_end) {
-    if index is some(n) {
-      (brought_in, origin) = (@outward(span, n), @outward(span, n + 1))
-      rows.append(@block(origin, name(@label(origin)), phrase(@label(brought_in))))
-    } else {
-      rows.push("... {count - 2 * origins_at_each_end} more")
-    }
-  }
-
-  rows
-}
-
-fn Registry.origin_count(self, span: Span) -> Size fails Error {
-  claim succeeds == @knows(span)
-  claim if succeeds { result == @origins(span).size }
-
-  i = @find(span)
-  proof @depth_and_shortcut_agree(span, @origins(span), 0, i)
-  @depth(i)
-}
-
-// Returns the span that's `steps` origins outward from this one. Near either end of the chain, that
-// takes only a few steps, however long the chain is.
-fn Registry.outward(self, span: Span, steps: Size) -> Span fails Error {
-  proved require @knows(span) and steps <= @origins(span).size
-
-  spec chain = @origins(span)
-  spec path = [span] + chain
-
-  claim succeeds and result == path[steps]
-
-  var reached = span, i = @find(span)
-  proof @depth_and_shortcut_agree(span, chain, 0, i)
-  depth = @depth(i) - steps
-  if depth < shortcut_depth and @sources[i].origin is some(origin) { i = origin.shortcut }
-  while @sources[i].origin is some(origin) and origin.depth > depth {
-    decreases i
-    invariant 0 <= i < @size() and depth <= @depth(i) <= chain.size
-    invariant @holds(i, path[chain.size - @depth(i)])
-    invariant @depth(i) > depth or reached == path[steps]
-
-    reached = origin.span
-    i = origin.source
-  }
-
-  reached
-}
-
-// Returns a span's rows in a report.
-fn Registry.block(self, span: Span, name: Str, words: Str) -> List<Text> fails Error {
-  Location { start, end } = @locate(span)
-  source = @sources[@find(span)]
-  ["{name}:{start}: {words}"] + quotes.quote(source.text, source.lines, start.offset, end.offset)
-}
-
-// Returns the number of the one text that holds the span.
-fn Registry.find(self, span: Span) -> Size fails Error {
-  claim if @knows(span) { succeeds } else { fails :unknown_span(span) }
-  claim if succeeds { result < @size() and @holds(result, span) }
-  claim every i in 0..@size() {
-    if @holds(i, span) { succeeds and result == i }
-  }
-
-  i = @starts.partition_point(start => start <= span.start) - 1
-  if i < 0 { fail :unknown_span(span) }
-
-  // An offset that's past the end of a text isn't a boundary either.
-  text = @sources[i].text
-  if not (text.is_boundary(span.start - @starts[i]) and text.is_boundary(span.end - @starts[i])) {
-    fail :unknown_span(span)
-  }
-
-  i
-}
-
-// The claims above are written in terms of these definitions, which are never compiled.
-
-// Whether the span is a stretch of whole characters in text number i.
-pub spec fn Registry.holds(self, i: Int, span: Span) -> Bool {
-  0 <= i < @sources.size
-    and @starts[i] <= span.start
-    and span.end <= @starts[i] + @sources[i].text.size
-    and @sources[i].text.is_boundary(span.start - @starts[i])
-    and @sources[i].text.is_boundary(span.end - @starts[i])
-}
-
-pub spec fn Registry.knows(self, span: Span) -> Bool {
-  any i in 0..@sources.size { @holds(i, span) }
-}
-
-pub spec fn Registry.is_whole(self, i: Int, span: Span) -> Bool {
-  @holds(i, span) and span.end - span.start == @sources[i].text.size
-}
-
-pub spec fn Registry.characters(self, i: Int, span: Span) -> [u8] {
-  require @holds(i, span)
-
-  @sources[i].text.bytes[span.start - @starts[i]..span.end - @starts[i]]
-}
-
-// Whether `position` is what counting from the top of text number i gives for the registry's
-// offset.
-pub spec fn Registry.is_position(self, i: Int, offset: Int, position: Position) -> Bool {
-  require 0 <= i < @sources.size
-
-  text = @sources[i].text.bytes
-  at = offset - @starts[i]
-  0 <= at <= text.size
-    and position.offset == at
-    and position.line == line_of(text, at, @line_endings)
-    and position.column
-      == 1 + width_of(text[line_start_of(text, at, @line_endings)..at], @column_unit)
-}
-
-// Whether a caller's `place` means this offset of the registry, counting from the top of text
-// number i. It's never inside a character or a line's ending, and it only has a lower column than
-// the one asked for if the line ends there.
-pub spec fn Registry.is_place(self, i: Int, offset: Int, place: LineColumn) -> Bool {
-  require 0 <= i < @sources.size
-
-  text = @sources[i].text.bytes
-  at = offset - @starts[i]
-  if not text.is_boundary(at) or @splits_crlf(i, offset) { return false }
-  column = 1 + width_of(text[line_start_of(text, at, @line_endings)..at], @column_unit)
-  ends_line = at == text.size or lines.ending_size(text, at, @line_endings) > 0
-  place.line == line_of(text, at, @line_endings)
-    and (place.column == column or (place.column > column and ends_line))
-}
-
-pub spec fn Registry.has_place(self, i: Int, place: LineColumn) -> Bool {
-  require 0 <= i < @sources.size
-
-  any offset: Int { @is_place(i, offset, place) }
-}
-
-pub spec fn Registry.is_in_range(self, i: Int, place: LineColumn) -> Bool {
-  require 0 <= i < @sources.size
-
-  1 <= place.line <= @line_count(i) and place.column >= 1
-}
-
-pub spec fn Registry.splits_crlf(self, i: Int, offset: Int) -> Bool {
-  require 0 <= i < @sources.size
-
-  text = @sources[i].text.bytes
-  at = offset - @starts[i]
-  text.get(at - 1) == '\r' and text.get(at) == '\n'
-}
-
-// Whether `line` is the line with this number in text number i, without its ending.
-pub spec fn Registry.is_line(self, i: Int, number: Int, line: Span) -> Bool {
-  require 0 <= i < @sources.size
-
-  text = @sources[i].text.bytes
-  lines.is_line(text, number, line.start - @starts[i], line.end - @starts[i], @line_endings)
-}
-
-// Whether an offset is at this column of a line in text number i. The only place that can be past
-// the line's end is the one between its CR and LF.
-internal spec fn Registry.is_on_line(self, i: Int, line: Span, offset: Int, column: Int) -> Bool {
-  require 0 <= i < @sources.size
-
-  text = @sources[i].text.bytes
-  at = offset - @starts[i]
-  splits_crlf = text.get(at - 1) == '\r' and text.get(at) == '\n'
-  @holds(i, line)
-    and line.start <= offset
-    and (if splits_crlf { offset == line.end + 1 } else { offset <= line.end })
-    and column == 1 + width_of(text[line.start - @starts[i]..at], @column_unit)
-}
-
-// The number of the last line of text number i, by counting from the top.
-pub spec fn Registry.line_count(self, i: Int) -> Int {
-  require 0 <= i < @sources.size
-
-  line_of(@sources[i].text, @sources[i].text.size, @line_endings)
-}
-
-internal spec fn Registry.unit(self) -> ColumnUnit { @column_unit }
-
-pub spec fn Registry.origin_of(self, i: Int) -> Span? { (try @sources.get(i)).origin?.span }
-
-// Whether `origin` is what the span's text was added with.
-pub spec fn Registry.has_origin(self, span: Span, origin: Span?) -> Bool {
-  every i in 0..@sources.size {
-    if @holds(i, span) { @origin_of(i) == origin }
-  }
-}
-
-// Whether each link is the origin of the one before it, starting from the span, and the last has
-// none.
-pub spec fn Registry.is_chain(self, span: Span, links: [Span]) -> Bool {
-  @has_origin(span, links.get(0))
-    and every n, link in links { @knows(link) and @has_origin(link, links.get(n + 1)) }
-}
-
-// Whether this has all of an earlier registry's texts, just as they were.
-pub spec fn Registry.extends(self, earlier: Registry<Label>) -> Bool {
-  @column_unit == earlier.column_unit
-    and @line_endings == earlier.line_endings
-    and earlier.sources.size <= @sources.size
-    and every i in 0..earlier.sources.size {
-      @starts[i] == earlier.starts[i] and identical(@sources[i], earlier.sources[i])
-    }
 }
