@@ -7,13 +7,14 @@ pub module
 
 must only panic explicitly
 
-part origins, reports, definitions
+part origins, report/blocks, definitions
 part proofs/chains, proofs/places, proofs/reports
 
 import ./columns { Columns, width_of }
 import ./lines { Lines, line_of, line_start_of }
-import ./quotes
-import ./rows { is_rows, written }
+import ./report/abridging { abridged }
+import ./report/quotes
+import ./report/rows { is_rows, written }
 
 // A stretch of whole characters in one text, from `start` up to but not including `end`. These are
 // the registry's offsets, and not positions in the text. Nothing ties a span to one registry, so

@@ -61,7 +61,3 @@ test "a cut through a character leaves the marks where a terminal shows the span
   // The cut takes half of a flag, so the rest pair up differently.
   expect marks("🇫🇷".repeat(100), "🇩🇪", "z") == " ".repeat(3 + 116) + "^^^"
 }
-
-expect abridged(0, 2) == []
-expect abridged(4, 2) == [0, 1, 2, 3]
-expect abridged(5, 2) == [0, 1, none, 3, 4]

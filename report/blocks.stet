@@ -37,14 +37,14 @@ fn Registry.origin_blocks(
   name: fn(Label) -> Text,
   phrase: fn(Label) -> Text,
 ) -> List<Text> fails Error {
-  count = @origin_count(span)
   var rows = List<Text>()
-  for index in quotes.abridged(count, origins_at_each_end) {
-    if index is some(n) {
-      (brought_in, origin) = (@outward(span, n), @outward(span, n + 1))
-      rows.append(@block(origin, name(@label(origin)), phrase(@label(brought_in))))
-    } else {
-      rows.push("... {count - 2 * origins_at_each_end} more")
+  for entry in abridged(@origin_count(span), origins_at_each_end) {
+    match entry {
+      :kept(n) => {
+        (brought_in, origin) = (@outward(span, n), @outward(span, n + 1))
+        rows.append(@block(origin, name(@label(origin)), phrase(@label(brought_in))))
+      }
+      :left_out(count) => rows.push("... {count} more")
     }
   }
 

@@ -1,7 +1,8 @@
 // Quotes the lines that a span is on, and marks its characters.
 
 import unicode
-import ./lines { Lines }
+import ../lines { Lines }
+import ./abridging { abridged }
 import ./rows { shown }
 
 const lines_at_each_end = 3
@@ -21,35 +22,23 @@ pub fn quote(text: Str, lines: Lines, start: Size, end: Size) -> List<Text> {
   last = lines.number_at(max(start, end - 1))
   digits = "{last}".size
   var rows = List<Text>()
-  for index in abridged(last - first + 1, lines_at_each_end) {
-    if index is some(n) {
-      (line_start, line_end) = lines.content(text, first + n)
+  for entry in abridged(last - first + 1, lines_at_each_end) {
+    match entry {
+      :kept(n) => {
+        (line_start, line_end) = lines.content(text, first + n)
 
-      // A place in the line's ending counts as just after its last character.
-      part_start = start.clamp(line_start, line_end) - line_start
-      part_end = end.clamp(line_start, line_end) - line_start
-      (quoted, marks) = quote_line(text[line_start..line_end], part_start, part_end)
-      rows.push("{"{first + n}".pad_start(digits)} | {quoted}")
-      rows.push("{" ".repeat(digits)} | {marks}")
-    } else {
-      rows.push(ellipsis)
+        // A place in the line's ending counts as just after its last character.
+        part_start = start.clamp(line_start, line_end) - line_start
+        part_end = end.clamp(line_start, line_end) - line_start
+        (quoted, marks) = quote_line(text[line_start..line_end], part_start, part_end)
+        rows.push("{"{first + n}".pad_start(digits)} | {quoted}")
+        rows.push("{" ".repeat(digits)} | {marks}")
+      }
+      :left_out(_) => rows.push(ellipsis)
     }
   }
 
   rows
-}
-
-// Returns the indexes to show of `count` items: the first and the last `kept`, with a none between
-// them if that leaves any out.
-pub fn abridged(count: Size, kept: Size) -> List<Size?> {
-  claim every index in result {
-    if index is some(n) { n < count }
-  }
-
-  if count <= 2 * kept { return List.filled_by(count, n => some(n)) }
-  List.filled_by(2 * kept + 1, n => {
-    if n < kept { some(n) } else if n == kept { none } else { some(count - 1 - (2 * kept - n)) }
-  })
 }
 
 // Returns what's quoted of a line, and the marks to go under it. The span's part of the line is
