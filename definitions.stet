@@ -120,6 +120,15 @@ pub spec fn Registry.is_chain(self, span: Span, links: [Span]) -> Bool {
     and every n, link in links { @knows(link) and @has_origin(link, links.get(n + 1)) }
 }
 
+// The text that's reached by following `steps` origins from text number i, one at a time.
+spec fn Registry.walk_outward(self, i: Int, steps: Int) -> Int {
+  if steps > 0 and @sources.get(i)?.origin is some(origin) {
+    @walk_outward(origin.text_number, steps - 1)
+  } else {
+    i
+  }
+}
+
 // Whether this has all of an earlier registry's texts, just as they were.
 pub spec fn Registry.extends(self, earlier: Registry<Label>) -> Bool {
   @column_unit == earlier.column_unit

@@ -1,16 +1,30 @@
 // The chain of inclusions or expansions behind each text.
+//
+// A text's depth is how many origins it has, so each step outward lowers it by one. A report shows
+// only the two ends of a long chain, and mustn't spend time on its middle. So each text with an
+// origin keeps its depth, and a shortcut to where the outer end begins.
 part of spans
 
-// A text's origin, and what a report needs to know about the rest of its chain.
 type Origin {
   span: Span,
-  source: Size,    // The number of the span's text, so that following a chain takes no searches.
-  depth: Size,     // How many origins the text has, including this one.
-  shortcut: Size,  // The first text, from this one outward, that's no deeper than shortcut_depth.
+  text_number: Size,  // The text that holds `span`, so that following a chain takes no searches.
+  depth: Size,  // The depth of the text that this brought in.
+  shortcut: Size,  // The first text, from that one outward, that's no deeper than shortcut_depth.
 }
 
-// A report needs the origin before the last ones that it shows, for the first of their phrases.
-const shortcut_depth = origins_at_each_end + 1
+// The origins of a text this deep are just the last ones that a report shows.
+const shortcut_depth = origins_at_each_end
+
+// Checks the span that `add` was given as an origin, and returns what to store with the new text.
+fn Registry.origin_for_new_text(self, span: Span) -> Origin fails Error {
+  text_number = @find(span)
+  shortcut = match @sources[text_number].origin {
+    some(outer) if outer.depth >= shortcut_depth => outer.shortcut
+    else => @size()  // The new text is shallow enough to be its own shortcut.
+  }
+
+  Origin { span, text_number, depth: @depth(text_number) + 1, shortcut }
+}
 
 // Returns the span that included or expanded a span's text, or none if it was added without one.
 pub fn Registry.origin(self, span: Span) -> Span? fails Error {
@@ -42,21 +56,10 @@ pub fn Registry.origins(self, span: Span) -> List<Span> fails Error {
     invariant every n in 1..chain.size { @has_origin(chain[n - 1], chain[n]) }
 
     chain.push(origin.span)
-    i = origin.source
+    i = origin.text_number
   }
 
   chain
-}
-
-// Returns the origin for the text that's about to be added.
-fn Registry.next_origin(self, span: Span) -> Origin fails Error {
-  source = @find(span)
-  shortcut = match @sources[source].origin {
-    some(outer) if outer.depth >= shortcut_depth => outer.shortcut
-    else => @size()
-  }
-
-  Origin { span, source, depth: @depth(source) + 1, shortcut }
 }
 
 // Returns how many origins text number i has.
@@ -66,37 +69,31 @@ fn Registry.depth(self, i: Size) -> Size {
   @sources[i].origin?.depth else 0
 }
 
-fn Registry.origin_count(self, span: Span) -> Size fails Error {
-  claim succeeds == @knows(span)
-  claim if succeeds { result == @origins(span).size }
+// Returns the number of the text that's `steps` origins outward from text number i. Near either end
+// of the chain, that takes only a few steps, however long the chain is.
+fn Registry.outward(self, i: Size, steps: Size) -> Size {
+  proved require i < @size() and steps <= @depth(i)
 
-  i = @find(span)
-  proof @depth_and_shortcut_agree(span, @origins(span), 0, i)
-  @depth(i)
-}
+  claim result == @walk_outward(i, steps)
+  claim result < @size() and @depth(result) == @depth(i) - steps
 
-// Returns the span that's `steps` origins outward from this one. Near either end of the chain, that
-// takes only a few steps, however long the chain is.
-fn Registry.outward(self, span: Span, steps: Size) -> Span fails Error {
-  proved require @knows(span) and steps <= @origins(span).size
+  target_depth = @depth(i) - steps
+  var reached = i
 
-  spec chain = @origins(span)
-  spec path = [span] + chain
+  // A walk to any text that's this shallow passes through the shortcut, so it can start from there.
+  if target_depth <= shortcut_depth and @sources[i].origin is some(origin) {
+    proof @shortcut_is_on_the_walk(i, target_depth)
+    reached = origin.shortcut
+  }
 
-  claim succeeds and result == path[steps]
+  while @sources[reached].origin is some(origin) and origin.depth > target_depth {
+    decreases reached
+    invariant 0 <= reached < @size() and target_depth <= @depth(reached)
 
-  var reached = span, i = @find(span)
-  proof @depth_and_shortcut_agree(span, chain, 0, i)
-  depth = @depth(i) - steps
-  if depth < shortcut_depth and @sources[i].origin is some(origin) { i = origin.shortcut }
-  while @sources[i].origin is some(origin) and origin.depth > depth {
-    decreases i
-    invariant 0 <= i < @size() and depth <= @depth(i) <= chain.size
-    invariant @holds(i, path[chain.size - @depth(i)])
-    invariant @depth(i) > depth or reached == path[steps]
+    // The steps that are left lead where the whole walk does.
+    invariant @walk_outward(reached, @depth(reached) - target_depth) == @walk_outward(i, steps)
 
-    reached = origin.span
-    i = origin.source
+    reached = origin.text_number
   }
 
   reached

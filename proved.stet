@@ -137,10 +137,6 @@ pub proof fn reports_never_change(
     a == b
   }
 
-  prove every note in notes { after.origins(note.span) == before.origins(note.span) } by {
-    origins_never_change(before, after, note.span)
-  }
-
   spans.reports_agree(before, after, notes, name, phrase)
 }
 

@@ -107,13 +107,15 @@ pub unique type Registry<Label> {
 
   // An origin is always in an earlier text, which is why chains end.
   claim every i, source in @sources {
-    if source.origin is some(origin) { origin.source < i and @holds(origin.source, origin.span) }
+    if source.origin is some(origin) {
+      origin.text_number < i and @holds(origin.text_number, origin.span)
+    }
   }
 
   // A text's depth and shortcut follow from those of its origin's text.
   claim every i, source in @sources {
     if source.origin is some(origin) {
-      outer = @sources[origin.source].origin
+      outer = @sources[origin.text_number].origin
       origin.depth == (outer?.depth else 0) + 1
         and origin.depth <= i
         and origin.shortcut == if origin.depth > shortcut_depth { outer?.shortcut } else { some(i) }
@@ -175,7 +177,7 @@ pub fn Registry.add(edit self, take text: Text, take label: Label, origin: Span?
 
   claim if succeeds { identical(@sources[added].label, old label) }
 
-  checked_origin = origin.map(span => @next_origin(span))
+  checked_origin = origin.map(span => @origin_for_new_text(span))
   start = @next_start
   @next_start = Size.of(start + text.size + 1) else out_of_offsets()
   whole = Span { start, end: start + text.size }
@@ -315,7 +317,8 @@ pub fn Registry.locate(self, span: Span) -> Location fails Error {
   }
 }
 
-fn Registry.position(self, i: Size, offset: Size) -> Position {
+// Returns the position of a byte offset in text number i. It's `inline` to keep `locate` fast.
+inline fn Registry.position(self, i: Size, offset: Size) -> Position {
   proved require i < @size() and offset <= @sources[i].text.size
 
   claim @is_position(i, @starts[i] + offset, result)

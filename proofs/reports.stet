@@ -1,5 +1,5 @@
-// Shows that a report's two loops make the same rows, pass for pass, once more texts have been
-// added. The law that this is for is reports_never_change, in proved.stet.
+// Shows that a report has the same rows once more texts have been added. The law that this is for
+// is reports_never_change, in proved.stet.
 part of spans
 
 type Wording = fn(Int) -> Text
@@ -12,80 +12,100 @@ internal proof fn reports_agree(
   phrase: Wording,
 ) {
   require after.extends(before), every note in notes { before.knows(note.span) }
-  require every note in notes { after.origins(note.span) == before.origins(note.span) }
 
   claim if before.report(notes, name, phrase) returns a
       and after.report(notes, name, phrase) returns b {
     a == b
   }
 
-  notes_agree(before, after, notes, name, phrase, notes.size)
+  report_passes_agree(before, after, notes, name, phrase, notes.size)
 }
 
-proof fn notes_agree(
+// The loop in `report` makes a pass for each note. After any number of passes, its two variables
+// are the same for both registries.
+proof fn report_passes_agree(
   before: Registry<Int>,
   after: Registry<Int>,
   notes: [Note],
   name: Wording,
   phrase: Wording,
-  n: Int,
+  passes: Int,
 ) {
-  require after.extends(before), every note in notes { before.knows(note.span) }
-  require every note in notes { after.origins(note.span) == before.origins(note.span) }
-  require 0 <= n <= notes.size
-  decreases n
+  require after.extends(before), 0 <= passes <= notes.size
+  require every note in notes { before.knows(note.span) }
+  decreases passes
 
-  claim if Registry.report<Int>.given(before, notes, name, phrase).reaches(n)
-      and Registry.report<Int>.given(after, notes, name, phrase).reaches(n) {
-    Registry.report<Int>.given(before, notes, name, phrase).after(n).rows
-        == Registry.report<Int>.given(after, notes, name, phrase).after(n).rows
+  claim if before.report(notes, name, phrase) returns _
+      and after.report(notes, name, phrase) returns _ {
+    Registry.report<Int>.given(before, notes, name, phrase).after(passes).rows
+        == Registry.report<Int>.given(after, notes, name, phrase).after(passes).rows
       and identical(
-        Registry.report<Int>.given(before, notes, name, phrase).after(n).traced,
-        Registry.report<Int>.given(after, notes, name, phrase).after(n).traced,
+        Registry.report<Int>.given(before, notes, name, phrase).after(passes).traced,
+        Registry.report<Int>.given(after, notes, name, phrase).after(passes).traced,
       )
   }
 
-  if n > 0 {
-    notes_agree(before, after, notes, name, phrase, n - 1)
-    origin_blocks_agree(before, after, notes[n - 1].span, name, phrase)
+  if passes > 0 {
+    report_passes_agree(before, after, notes, name, phrase, passes - 1)
+    origin_blocks_agree(before, after, before.find(notes[passes - 1].span), name, phrase)
   }
 }
 
 proof fn origin_blocks_agree(
   before: Registry<Int>,
   after: Registry<Int>,
-  span: Span,
+  i: Size,
   name: Wording,
   phrase: Wording,
 ) {
-  require after.extends(before), before.knows(span), after.origins(span) == before.origins(span)
+  require after.extends(before), i < before.size()
 
-  claim if before.origin_blocks(span, name, phrase) returns a
-      and after.origin_blocks(span, name, phrase) returns b {
+  claim if before.origin_blocks(i, name, phrase) returns a
+      and after.origin_blocks(i, name, phrase) returns b {
     a == b
   }
 
-  passes = min(before.origins(span).size, 2 * origins_at_each_end + 1)
-  links_agree(before, after, span, name, phrase, passes)
+  passes = min(before.depth(i), 2 * origins_at_each_end + 1)
+  origin_passes_agree(before, after, i, name, phrase, passes)
 }
 
-proof fn links_agree(
+// The loop in `origin_blocks` makes a pass for each origin that's shown, and one for all the rest.
+proof fn origin_passes_agree(
   before: Registry<Int>,
   after: Registry<Int>,
-  span: Span,
+  i: Size,
   name: Wording,
   phrase: Wording,
-  n: Int,
+  passes: Int,
 ) {
-  require after.extends(before), before.knows(span), after.origins(span) == before.origins(span)
-  require n >= 0
-  decreases n
+  require after.extends(before), i < before.size()
+  require 0 <= passes <= min(before.depth(i), 2 * origins_at_each_end + 1)
+  decreases passes
 
-  claim if Registry.origin_blocks<Int>.given(before, span, name, phrase).reaches(n)
-      and Registry.origin_blocks<Int>.given(after, span, name, phrase).reaches(n) {
-    Registry.origin_blocks<Int>.given(before, span, name, phrase).after(n).rows
-      == Registry.origin_blocks<Int>.given(after, span, name, phrase).after(n).rows
+  claim if before.origin_blocks(i, name, phrase) returns _
+      and after.origin_blocks(i, name, phrase) returns _ {
+    Registry.origin_blocks<Int>.given(before, i, name, phrase).after(passes).rows
+      == Registry.origin_blocks<Int>.given(after, i, name, phrase).after(passes).rows
   }
 
-  if n > 0 { links_agree(before, after, span, name, phrase, n - 1) }
+  prove every steps: Size {
+    after.walk_outward(i, steps) == before.walk_outward(i, steps)
+  } by {
+    walks_agree(before, after, i, steps)
+  }
+
+  if passes > 0 {
+    origin_passes_agree(before, after, i, name, phrase, passes - 1)
+  }
+}
+
+proof fn walks_agree(before: Registry<Int>, after: Registry<Int>, i: Size, steps: Int) {
+  require after.extends(before), i < before.size()
+  decreases i
+
+  claim after.walk_outward(i, steps) == before.walk_outward(i, steps)
+
+  if before.sources[i].origin is some(origin) {
+    walks_agree(before, after, origin.text_number, steps - 1)
+  }
 }

@@ -24,25 +24,31 @@ pub fn Registry.report(
   for n, note in notes {
     invariant rows.size >= n and (n > 0 or rows.is_empty())
 
-    rows.append(@block(note.span, name(@label(note.span)), note.message))
-    if traced.add(@find(note.span)) { rows.append(@origin_blocks(note.span, name, phrase)) }
+    i = @find(note.span)
+    rows.append(@block(i, note.span, name(@sources[i].label), note.message))
+    if traced.add(i) { rows.append(@origin_blocks(i, name, phrase)) }
   }
 
   written(rows)
 }
 
+// Returns the rows for the origins of text number i.
 fn Registry.origin_blocks(
   self,
-  span: Span,
+  i: Size,
   name: fn(Label) -> Text,
   phrase: fn(Label) -> Text,
-) -> List<Text> fails Error {
+) -> List<Text> {
+  proved require i < @size()
+
   var rows = List<Text>()
-  for entry in abridged(@origin_count(span), origins_at_each_end) {
+  for entry in abridged(@depth(i), origins_at_each_end) {
     match entry {
       :kept(n) => {
-        (brought_in, origin) = (@outward(span, n), @outward(span, n + 1))
-        rows.append(@block(origin, name(@label(origin)), phrase(@label(brought_in))))
+        brought_in = @sources[@outward(i, n)]
+        Origin { span, text_number, .. } = brought_in.origin else never
+        outer = @sources[text_number]
+        rows.append(@block(text_number, span, name(outer.label), phrase(brought_in.label)))
       }
       :left_out(count) => rows.push("... {count} more")
     }
@@ -51,9 +57,11 @@ fn Registry.origin_blocks(
   rows
 }
 
-// Returns a span's rows in a report.
-fn Registry.block(self, span: Span, name: Str, words: Str) -> List<Text> fails Error {
-  Location { start, end } = @locate(span)
-  source = @sources[@find(span)]
-  ["{name}:{start}: {words}"] + quotes.quote(source.text, source.lines, start.offset, end.offset)
+// Returns the heading and the quoted lines for a span of text number i.
+fn Registry.block(self, i: Size, span: Span, name: Str, words: Str) -> List<Text> {
+  proved require @holds(i, span)
+
+  source = @sources[i]
+  (start, end) = (span.start - @starts[i], span.end - @starts[i])
+  ["{name}:{@position(i, start)}: {words}"] + quotes.quote(source.text, source.lines, start, end)
 }
