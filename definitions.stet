@@ -88,10 +88,9 @@ internal spec fn Registry.is_on_line(self, i: Int, line: Span, offset: Int, colu
 
   text = @sources[i].text.bytes
   at = offset - @starts[i]
-  splits_crlf = text.get(at - 1) == '\r' and text.get(at) == '\n'
   @holds(i, line)
     and line.start <= offset
-    and (if splits_crlf { offset == line.end + 1 } else { offset <= line.end })
+    and (if @splits_crlf(i, offset) { offset == line.end + 1 } else { offset <= line.end })
     and column == 1 + width_of(text[line.start - @starts[i]..at], @column_unit)
 }
 

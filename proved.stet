@@ -1,6 +1,31 @@
-// Laws about several calls. This file is only here for its proofs, and users can't import it.
+// Laws about several calls, in four sections: spans and their order, later additions, lines and
+// columns, and `between`. This file is only here for its proofs, and users can't import it.
 import ./columns
 import ./spans { LineColumn, Note, Registry, Span }
+
+// ---- Spans and their order ----
+
+pub proof fn no_span_is_in_two_texts(registry: Registry<Int>, span: Span, i: Int, j: Int) {
+  claim if registry.holds(i, span) and registry.holds(j, span) { i == j }
+}
+
+pub proof fn join_ignores_order(registry: Registry<Int>, a: Span, b: Span) {
+  claim if registry.join(a, b) returns joined { registry.join(b, a) == joined }
+}
+
+pub proof fn spans_sort_by_text_then_start_then_end(
+  registry: Registry<Int>,
+  a: Span,
+  b: Span,
+  text_of_a: Int,
+  text_of_b: Int,
+) {
+  require registry.holds(text_of_a, a), registry.holds(text_of_b, b)
+
+  claim (a < b) == ((text_of_a, a.start, a.end) < (text_of_b, b.start, b.end))
+}
+
+// ---- Later additions ----
 
 pub data Addition { text: Text, label: Int, origin: Span? }
 
@@ -35,10 +60,6 @@ pub fn reads_back(
     and registry.whole(span) == whole
     and registry.locate(span).start.offset == start
     and registry.locate(span).end.offset == end
-}
-
-pub proof fn no_span_is_in_two_texts(registry: Registry<Int>, span: Span, i: Int, j: Int) {
-  claim if registry.holds(i, span) and registry.holds(j, span) { i == j }
 }
 
 pub proof fn answers_never_change(before: Registry<Int>, after: Registry<Int>, span: Span, n: Int) {
@@ -140,9 +161,7 @@ pub proof fn reports_never_change(
   spans.reports_agree(before, after, notes, name, phrase)
 }
 
-pub proof fn join_ignores_order(registry: Registry<Int>, a: Span, b: Span) {
-  claim if registry.join(a, b) returns joined { registry.join(b, a) == joined }
-}
+// ---- Lines and columns ----
 
 // A message quotes the line whose number `locate` gave, and points at the column. That line always
 // exists and has the place on it, and the column is the width of what the line has before it.
@@ -186,6 +205,8 @@ pub proof fn columns_are_stds_counts(registry: Registry<Int>, i: Int, n: Int, be
   located_line_has_the_place(registry, i, before)
   columns.utf16_width_is_the_encoders(registry.text(before))
 }
+
+// ---- `between` ----
 
 pub proof fn between_undoes_locate(registry: Registry<Int>, i: Int, span: Span, name: Span) {
   require registry.holds(i, span), registry.holds(i, name)
@@ -236,16 +257,4 @@ pub proof fn a_far_column_selects_the_line(
     registry.between(span, LineColumn { line: n, column: 1 }, LineColumn { line: n, column })
       == line
   }
-}
-
-pub proof fn spans_sort_by_text_then_start_then_end(
-  registry: Registry<Int>,
-  a: Span,
-  b: Span,
-  text_of_a: Int,
-  text_of_b: Int,
-) {
-  require registry.holds(text_of_a, a), registry.holds(text_of_b, b)
-
-  claim (a < b) == ((text_of_a, a.start, a.end) < (text_of_b, b.start, b.end))
 }

@@ -4,6 +4,7 @@ part of spans
 
 type Wording = fn(Int) -> Text
 
+// The law is repeated here because only a private lemma can speak of a loop's passes.
 internal proof fn reports_agree(
   before: Registry<Int>,
   after: Registry<Int>,

@@ -59,11 +59,11 @@ fn window(line: Str, start: Size) -> (Size, Size) {
   require line.is_boundary(start)
 
   claim result.0 <= start <= result.1 and line.is_boundary(result.0) and line.is_boundary(result.1)
+  claim result.1 - result.0 <= 4 * max_quoted  // A code point takes at most four bytes.
+
+  // It has 120 code points, and starts 40 before the span's part unless it would then run off an
+  // end of the line. The numbers are written out so that a slip in max_quoted or lead is caught.
   claim line[result.0..result.1].char_count() == min(line.char_count(), 120)
-
-  claim result.1 - result.0 <= 4 * max_quoted
-
-  // It starts 40 before the span's part, unless it would then run off an end of the line.
   claim line[..result.0].char_count()
     == max(0, min(line[..start].char_count() - 40, line.char_count() - 120))
 
@@ -100,6 +100,8 @@ fn step_back(line: Str, at: Size, count: Size) -> Size {
 fn marked_cells(text: Str, start: Size, end: Size) -> (Int, Int) {
   proved require text.size <= 4 * max_quoted
 
+  // This only shows that quote_line can add to the indent without overflow. It's a round number
+  // above what the loop's invariant allows, which is 1 << 48 cells for each byte.
   claim 0 <= result.0 <= 1 << 58
 
   var indent = 0, count = 0, at = 0
