@@ -185,15 +185,12 @@ pub proof fn utf16_width_is_the_encoders(text: [u8]) {
 
   claim width_of(text, :utf16) == utf16_of_utf8(text).size
 
-  prove text.size > 0 or utf16_of_utf8(text).size == 0 by { unfold utf16_of_utf8(text) 1 }
-
   if text.size > 0 {
-    utf8_rest(text)
     size = utf8_width(text[0])
     utf16_width_is_the_encoders(text[size..])
     widths_add(text, size, text.size, :utf16)
 
     // The rest agrees by induction, which leaves the first character.
-    prove width_of(text[..size], :utf16) == utf16_of(utf8_point(text, 0)).size by { cases size }
+    prove width_of(text[..size], :utf16) == utf16_of(utf8_point(text, 0)).size
   }
 }

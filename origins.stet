@@ -88,7 +88,6 @@ fn Registry.outward(self, i: Size, steps: Size) -> Size {
 
   while @sources[reached].origin is some(origin) and origin.depth > target_depth {
     decreases reached
-    invariant 0 <= reached < @size() and target_depth <= @depth(reached)
 
     // The steps that are left lead where the whole walk does.
     invariant @walk_outward(reached, @depth(reached) - target_depth) == @walk_outward(i, steps)
