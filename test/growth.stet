@@ -1,7 +1,8 @@
 // Checks that every lookup takes logarithmic time, by timing it on a small registry and on large
 // ones. Only the ratio is judged, so the machine's speed doesn't matter.
-import spans { ColumnUnit, LineColumn, Note, Registry, Span }
+import spans { ColumnUnit, LineColumn, Registry, Span }
 import tasks
+import ./timing { note_on, report_of, slowdown_of, timed }
 
 const small_size = 1000
 
@@ -125,16 +126,12 @@ fn Sample.is_right(self, lookup: Lookup, place: Place) -> Bool {
     :origin => @registry.origin(span) == origin
     :origins => @registry.origins(span).last() == @root
     :unknown_span => is_refused(() => @registry.whole(@foreign))
-    :report => @report(span).starts_with("{label}:{line}:")
-    :report_whole => @report(whole).starts_with("{label}:1:1: wrong\n")
+    :report => report_of(@registry, [note_on(span)]).starts_with("{label}:{line}:")
+    :report_whole => report_of(@registry, [note_on(whole)]).starts_with("{label}:1:1: wrong\n")
   }
 }
 
 fn Sample.cursor(self, span: Span, at: LineColumn) -> Span { @registry.between(span, at, at) }
-
-fn Sample.report(self, span: Span) -> Text {
-  @registry.report([Note { span, message: "wrong" }], label => "{label}", _ => "included here")
-}
 
 fn is_refused(call: fn() -> Span fails spans.Error) -> Bool {
   _ = call() catch _ { return true }
@@ -143,26 +140,14 @@ fn is_refused(call: fn() -> Span fails spans.Error) -> Bool {
 
 fn Sample.time_round(self, lookup: Lookup) -> Duration {
   calls = if lookup is :report | :report_whole { reports_per_round } else { calls_per_round }
-  start = Clock.monotonic()
-  for n in 0..calls {
-    place = @places[n % place_count]
-    if not @is_right(lookup, place) {
-      fail WrongAnswer { lookup, label: place.label, offset: place.offset }
+  timed(() => {
+    for n in 0..calls {
+      place = @places[n % place_count]
+      if not @is_right(lookup, place) {
+        fail WrongAnswer { lookup, label: place.label, offset: place.offset }
+      }
     }
-  }
-
-  Clock.monotonic() - start
-}
-
-// The two take turns, and each one's best round counts, so a busy moment changes nothing.
-fn slowdown_of(lookup: Lookup, small: Sample, large: Sample) -> F64 {
-  var small_time: Duration = forever, large_time: Duration = forever
-  for _ in 0..rounds {
-    small_time = min(small_time, small.time_round(lookup))
-    large_time = min(large_time, large.time_round(lookup))
-  }
-
-  large_time.float_seconds() / small_time.float_seconds()
+  })
 }
 
 fn check_growth(shape: Shape, size: Size) {
@@ -171,7 +156,7 @@ fn check_growth(shape: Shape, size: Size) {
   for lookup in Lookup.all {
     // Only `origins` may take a step for each link, since it returns them all.
     if lookup == :origins and shape is :chain | :branches { continue }
-    slowdown = slowdown_of(lookup, small, large)
+    slowdown = slowdown_of(rounds, () => small.time_round(lookup), () => large.time_round(lookup))
     Console.print("{lookup} among {size} {shape}: {slowdown.to_fixed(1)} times as long")
     if slowdown > F64(max_slowdown) { fail GrowsTooFast { lookup, shape, size, slowdown } }
   }

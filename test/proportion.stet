@@ -1,8 +1,9 @@
 // Checks that `add` takes time in proportion to its text, `origins` to its chain, and `report` to
 // its notes. Each is timed on one large input, and on enough small ones to make the same total.
 // Both then use as much memory, so they take about as long, whatever the machine's speed.
-import spans { Note, Registry, Span }
+import spans { Registry, Span }
 import tasks
+import ./timing { note_on, report_of, slowdown_of, timed }
 
 const small_size = 1000
 const large_size = 200_000
@@ -40,87 +41,89 @@ fn Chain.new(links: Size) -> Chain {
   Chain { registry, last }
 }
 
-// Does the job `count` times at one size. Checking the answers stops the compiler from leaving the
-// calls out.
+// Does the job `count` times at one size. Each job checks its answers, which also stops the
+// compiler from leaving the calls out.
 fn time_round(job: Job, size: Size, count: Size) -> Duration {
   match job {
-    :add_text(shape) => {
-      // The texts are moved in, since the time to copy one depends on where its memory comes from.
-      var texts = List.filled_by(count, _ => shape.piece.repeat(size))
-      var registry = Registry<Int>.new()
-      timed(() => {
-        while texts.pop() is some(text) {
-          end = registry.locate(registry.add(text, 0)).end
-          if end.line <= size and end.column <= size { fail WrongAnswer { job, size } }
-        }
-      })
-    }
-    :add_chain => {
-      var chains = List<Chain>()
-      time = timed(() => {
-        for _ in 0..count { chains.push(Chain.new(size)) }
-      })
-
-      if chains.any(chain => chain.registry.size() != size + 1) { fail WrongAnswer { job, size } }
-      time
-    }
-    :trace_chain => {
-      chains = List.filled_by(count, _ => Chain.new(size))
-      var traces = List<List<Span>>()
-      time = timed(() => {
-        for chain in chains { traces.push(chain.registry.origins(chain.last)) }
-      })
-
-      if traces.any(links => links.size != size) { fail WrongAnswer { job, size } }
-      time
-    }
-    :report_chain => {
-      // The notes are all in one text, so its chain should be shown just once.
-      chains = List.filled_by(count, _ => Chain.new(size))
-      timed(() => {
-        for chain in chains {
-          notes = List.filled(size / 10, Note { span: chain.last, message: "wrong" })
-          if not report_of(chain.registry, notes).contains("... {size - 8} more") {
-            fail WrongAnswer { job, size }
-          }
-        }
-      })
-    }
-    :report_texts => {
-      // Each note is in a text of its own.
-      var registry = Registry<Int>.new()
-      lists = List.filled_by(count, _ => {
-        List.filled_by(size / 2, n => Note { span: registry.add("x", n), message: "wrong" })
-      })
-
-      timed(() => {
-        for notes in lists {
-          if report_of(registry, notes).count("^") != notes.size { fail WrongAnswer { job, size } }
-        }
-      })
-    }
+    :add_text(shape) => time_add_text(shape, size, count)
+    :add_chain => time_add_chain(size, count)
+    :trace_chain => time_trace_chain(size, count)
+    :report_chain => time_report_chain(size, count)
+    :report_texts => time_report_texts(size, count)
   }
 }
 
-fn report_of(registry: Registry<Int>, notes: [Note]) -> Text {
-  registry.report(notes, label => "{label}", _ => "expanded here")
+fn time_add_text(shape: Shape, size: Size, count: Size) -> Duration {
+  // The texts are moved in, since the time to copy one depends on where its memory comes from.
+  var texts = List.filled_by(count, _ => shape.piece.repeat(size))
+  var registry = Registry<Int>.new()
+  timed(() => {
+    while texts.pop() is some(text) {
+      end = registry.locate(registry.add(text, 0)).end
+      if end.line <= size and end.column <= size {
+        fail WrongAnswer { job: :add_text(shape), size }
+      }
+    }
+  })
 }
 
-fn timed<E>(work: fn() fails E) -> Duration fails E {
-  start = Clock.monotonic()
-  work()
-  Clock.monotonic() - start
+fn time_add_chain(size: Size, count: Size) -> Duration {
+  var chains = List<Chain>()
+  time = timed(() => {
+    for _ in 0..count { chains.push(Chain.new(size)) }
+  })
+
+  if chains.any(chain => chain.registry.size() != size + 1) {
+    fail WrongAnswer { job: :add_chain, size }
+  }
+
+  time
 }
 
-// The two take turns, and each one's best round counts, so a busy moment changes nothing.
+fn time_trace_chain(size: Size, count: Size) -> Duration {
+  chains = List.filled_by(count, _ => Chain.new(size))
+  var traces = List<List<Span>>()
+  time = timed(() => {
+    for chain in chains { traces.push(chain.registry.origins(chain.last)) }
+  })
+
+  if traces.any(links => links.size != size) { fail WrongAnswer { job: :trace_chain, size } }
+  time
+}
+
+// The notes are all in one text, so its chain should be shown just once.
+fn time_report_chain(size: Size, count: Size) -> Duration {
+  chains = List.filled_by(count, _ => Chain.new(size))
+  timed(() => {
+    for chain in chains {
+      notes = List.filled(size / 10, note_on(chain.last))
+      if not report_of(chain.registry, notes).contains("... {size - 8} more") {
+        fail WrongAnswer { job: :report_chain, size }
+      }
+    }
+  })
+}
+
+// Each note is in a text of its own.
+fn time_report_texts(size: Size, count: Size) -> Duration {
+  var registry = Registry<Int>.new()
+  lists = List.filled_by(count, _ => List.filled_by(size / 2, n => note_on(registry.add("x", n))))
+  timed(() => {
+    for notes in lists {
+      if report_of(registry, notes).count("^") != notes.size {
+        fail WrongAnswer { job: :report_texts, size }
+      }
+    }
+  })
+}
+
 fn check_proportion(job: Job) {
-  var small_time: Duration = forever, large_time: Duration = forever
-  for _ in 0..rounds {
-    small_time = min(small_time, time_round(job, small_size, large_size / small_size))
-    large_time = min(large_time, time_round(job, large_size, 1))
-  }
+  slowdown = slowdown_of(
+    rounds,
+    () => time_round(job, small_size, large_size / small_size),
+    () => time_round(job, large_size, 1),
+  )
 
-  slowdown = large_time.float_seconds() / small_time.float_seconds()
   Console.print("{job}: {slowdown.to_fixed(1)} times as long")
   if slowdown > F64(max_slowdown) { fail GrowsTooFast { job, slowdown } }
 }

@@ -1,6 +1,8 @@
-// Checks and times a million texts, a million lines, and a million characters on one line.
+// Checks and times a million texts, a note on each text of a chain of 100,000, a million lines, and
+// millions of characters on one line.
 import spans { LineColumn, Note, Registry, Span }
 import tasks
+import ./timing { note_on, report_of, timed }
 
 const count = 1_000_000
 
@@ -15,24 +17,24 @@ fn scattered(n: Int) -> Int { n * 618_031 % count }
 
 fn many_texts() {
   var registry = Registry<Int>.new(), wholes = List<Span>()
-  timed("add a million texts, each expanded from the last", () => {
+  print_time("add a million texts, each expanded from the last", () => {
     for n in 0..count { wholes.push(registry.add("x + y", n, wholes.last())) }
   })
 
-  timed("find each one", () => {
+  print_time("find each one", () => {
     for n in 0..count {
       number = scattered(n)
       if registry.label(wholes[number]) != number { fail WrongAnswer { number } }
     }
   })
 
-  timed("trace the last one's origins", () => {
+  print_time("trace the last one's origins", () => {
     chain = registry.origins(wholes[count - 1])
     if chain.reversed() != wholes[..count - 1] { fail WrongAnswer { number: chain.size } }
   })
 
-  timed("report the last one", () => {
-    report = report_of(registry, wholes[count - 1])
+  print_time("report the last one", () => {
+    report = report_of(registry, [note_on(wholes[count - 1])])
     if not report.contains("\n... {count - 9} more\n") { fail WrongAnswer { number: report.size } }
   })
 }
@@ -62,8 +64,8 @@ fn origin_blocks(numbers: [Int]) -> Text {
 fn one_text(name: Str, piece: Str, expected: fn(Int) -> (Int, Int)) {
   var registry = Registry<Int>.new(), wholes = List<Span>()
   text = piece.repeat(count)
-  timed("add {name} ({text.size / count} MB)", () => wholes.push(registry.add(text, 0)))
-  timed("slice and locate a million spans in it", () => {
+  print_time("add {name} ({text.size / count} MB)", () => wholes.push(registry.add(text, 0)))
+  print_time("slice and locate a million spans in it", () => {
     for n in 0..count {
       number = scattered(n)
       at = number * piece.size
@@ -72,7 +74,7 @@ fn one_text(name: Str, piece: Str, expected: fn(Int) -> (Int, Int)) {
     }
   })
 
-  timed("go from lines and columns to a million spans in it", () => {
+  print_time("go from lines and columns to a million spans in it", () => {
     for n in 0..count {
       number = scattered(n)
       (line, column) = expected(number)
@@ -84,28 +86,22 @@ fn one_text(name: Str, piece: Str, expected: fn(Int) -> (Int, Int)) {
     }
   })
 
-  timed("report all of it a thousand times", () => {
+  print_time("report all of it a thousand times", () => {
     for _ in 0..1000 {
-      report = report_of(registry, wholes[0])
+      report = report_of(registry, [note_on(wholes[0])])
       if report.size > 1000 { fail WrongAnswer { number: report.size } }
     }
   })
 }
 
-fn report_of(registry: Registry<Int>, span: Span) -> Text {
-  registry.report([Note { span, message: "wrong" }], label => "{label}", _ => "expanded here")
-}
-
-fn timed<E>(name: Str, work: fn() fails E) fails E {
-  start = Clock.monotonic()
-  work()
-  Console.print("{name}: {(Clock.monotonic() - start).ms()} ms")
+fn print_time<E>(name: Str, work: fn() fails E) fails E {
+  Console.print("{name}: {timed(work).ms()} ms")
 }
 
 fn main() {
   tasks.isolated(limits: tasks.Limits { cpu: :total(time_limit) }, () => {
     many_texts()
-    timed("add a chain of 100,000 texts, and report each", () => many_notes_on_a_deep_chain())
+    print_time("add a chain of 100,000 texts, and report each", () => many_notes_on_a_deep_chain())
     one_text("a million lines", "total = total + price * quantity // tax\n", n => (n + 1, 1))
     one_text("one long line", "aé€😀", n => (1, 4 * n + 1))
   })
