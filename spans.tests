@@ -33,6 +33,16 @@ test "a span covers the empty spans at its ends, and nothing beyond them or in a
   expect not first.covers(registry.slice(second, 0, 0))
 }
 
+test "spans can be sorted, and used as keys" {
+  var registry = Registry<Int>.new()
+  first = registry.add("ab", 1)
+  a = registry.slice(first, 0, 1)
+  b = registry.slice(first, 1, 2)
+  second = registry.add("", 2)
+  expect [second, b, first, a].sorted() == [a, first, b, second]
+  expect Set.of([a, b, first, registry.join(a, b)]).size == 3
+}
+
 test "a slice has to be whole characters within its span" {
   var registry = Registry<Int>.new()
   word = registry.slice(registry.add("an été", 1), 3, 8)

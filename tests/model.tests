@@ -208,13 +208,3 @@ fn offset_of(text: Str, unit: ColumnUnit, endings: LineEndings, place: LineColum
   if column > place.column { fail :splits_character(place) }
   offset
 }
-
-test "spans can be sorted, and used as keys" {
-  var registry = Registry<Int>.new()
-  first = registry.add("ab", 1)
-  a = registry.slice(first, 0, 1)
-  b = registry.slice(first, 1, 2)
-  second = registry.add("", 2)
-  expect [second, b, first, a].sorted() == [a, first, b, second]
-  expect Set.of([a, b, first, registry.join(a, b)]).size == 3
-}

@@ -51,7 +51,7 @@ test "a report agrees with a plain model, before and after more texts are added"
 
   places = picks.map(pick => place_of(registry, model, pick))
   notes = places.map(place => Note { span: place.span, message: text_of(message) })
-  expected = report_of(model, places, text_of(message))
+  expected = expected_report(model, places, text_of(message))
   expect registry.report(notes, name_of, phrase_of) == expected
 
   for addition in additions { add(edit registry, edit model, addition) }
@@ -74,7 +74,7 @@ test "a report agrees with the model on every text of deep chains that branch" (
 
   places = List.filled_by(gaps.size, text => place_in(registry, model, text, 0, 1))
   notes = places.map(place => Note { span: place.span, message: "deep" })
-  expect registry.report(notes, name_of, phrase_of) == report_of(model, places, "deep")
+  expect registry.report(notes, name_of, phrase_of) == expected_report(model, places, "deep")
 }
 
 fn name_of(label: Int) -> Text { "t{label}" }
@@ -106,7 +106,7 @@ fn place_in(registry: Registry<Int>, model: Model, text: Int, from: u16, to: u16
   Place { span, text, start, end }
 }
 
-fn report_of(model: Model, places: [Place], message: Str) -> Text {
+fn expected_report(model: Model, places: [Place], message: Str) -> Text {
   var rows = List<Text>()
   for i, place in places {
     rows += block_of(model, place, message.char_list().map(shown).join(""))
