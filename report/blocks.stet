@@ -25,7 +25,7 @@ pub fn Registry.report(
     invariant rows.size >= n and (n > 0 or rows.is_empty())
 
     i = @find(note.span)
-    rows.append(@block(i, note.span, name(@sources[i].label), note.message))
+    rows.append(@block(i, note.span, name(@label_of(i)), note.message))
     if traced.add(i) { rows.append(@origin_blocks(i, name, phrase)) }
   }
 
@@ -45,10 +45,10 @@ fn Registry.origin_blocks(
   for entry in abridged(@depth(i), origins_at_each_end) {
     match entry {
       :kept(n) => {
-        brought_in = @sources[@outward(i, n)]
-        Origin { span, text_number, .. } = brought_in.origin else never
-        outer = @sources[text_number]
-        rows.append(@block(text_number, span, name(outer.label), phrase(brought_in.label)))
+        inner = @outward(i, n)
+        origin = @came_in_at(inner)
+        outer = origin.text_number
+        rows.append(@block(outer, origin.span, name(@label_of(outer)), phrase(@label_of(inner))))
       }
       :left_out(count) => rows.push("... {count} more")
     }
@@ -64,4 +64,19 @@ fn Registry.block(self, i: Size, span: Span, name: Str, words: Str) -> List<Text
   source = @sources[i]
   (start, end) = (span.start - @starts[i], span.end - @starts[i])
   ["{name}:{@position(i, start)}: {words}"] + quotes.quote(source.text, source.lines, start, end)
+}
+
+// This and came_in_at keep their guards out of the functions above that take a user's closures,
+// where `stet add` would refuse them.
+fn Registry.label_of(self, i: Size) -> read Label {
+  proved require i < @size()
+
+  @sources[i].label
+}
+
+// Returns the origin of a text that has one.
+fn Registry.came_in_at(self, i: Size) -> Origin {
+  proved require i < @size() and @depth(i) > 0
+
+  @sources[i].origin else never
 }
