@@ -80,6 +80,8 @@ A column isn't a cell on the screen, where a tab or a wide character takes sever
 
 **A registry can't be copied.** A web page can't keep one in a var, and a constant can't hold one. Test code may write `copy sources`, though Stet never makes a copy there unasked. Treat such a copy as another registry.
 
+**`stet release` may refuse a program that uses this package,** though `stet run` and `stet build` accept it. Some of the package's guards are proved here, but a release doesn't yet prove them again in your project.
+
 ## Finer points
 ### From lines and columns to a span
 `between` goes the other way from `locate`, as for an editor's selection or another tool's warning. Its first argument is any span of the text, and only says which text is meant. A column past the end of its line means that end, just before the line's ending. So in the first example, with `LineColumn` imported too, this gives the span of `twice!(c)`:
